@@ -1,0 +1,21 @@
+# Notes
+
+## Open questions about the spec
+- **Should a correction reach the coarser levels?** The spec doesn't say how the office makes them
+  (a mean, a sample, the lowest point), so it doesn't. A correction changes one cell of one level,
+  and a caller who knows the rule can correct the coarser cells too.
+- **What does "favoring the direction of travel" ask for?** We do both things that it could mean:
+  the windows reach further ahead than behind, and strips that lie ahead are requested first.
+- **May a cell be corrected before it's loaded?** We refuse that, so the caller still has the height
+  and can save it directly or try again.
+
+## Rules that must always hold
+1. A query never gives me a height left over from another place, or one that hasn't arrived yet.
+2. A query gives me the finest level that's really loaded there.
+3. Every height that I correct is handed back for saving before its slot is reused. If the save
+   fails, I haven't lost it.
+4. A late or repeated answer to a request never undoes a correction.
+5. Moving asks for all the newly uncovered ground and nothing else, and the cells that stay are
+   never shifted.
+6. The vehicle is inside every window, and each window is inside the next coarser one.
+7. The views of an area, at most four, show each of its cells once and show no others.
