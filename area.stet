@@ -1,0 +1,78 @@
+// Points and rectangles on a grid of cells. x grows to the east, and y to the north.
+
+// The range is wide enough for millimetre cells anywhere on Earth, and leaves room for arithmetic.
+pub type Coordinate = Int where -(1 << 40) <= it <= 1 << 40
+
+// Level 0 is the finest. A cell of level n is 2^n of its cells wide.
+pub type Level = Int where 0 <= it < 32
+
+pub data Point { x: Coordinate, y: Coordinate }
+
+// The west and south edges are inside the area, and the east and north edges aren't.
+pub data Area { west: Coordinate, south: Coordinate, east: Coordinate, north: Coordinate }
+  where west <= east and south <= north
+
+// Returns the cell of a level that has this point of level 0 in it.
+pub fn Point.at_level(self, level: Level) -> Point { Point { x: @x >> level, y: @y >> level } }
+
+pub fn Area.columns(self) -> Int { @east - @west }
+
+pub fn Area.rows(self) -> Int { @north - @south }
+
+pub fn Area.cell_count(self) -> Int { @columns() * @rows() }
+
+pub fn Area.is_empty(self) -> Bool { @west == @east or @south == @north }
+
+pub fn Area.has(self, point: Point) -> Bool {
+  @west <= point.x < @east and @south <= point.y < @north
+}
+
+pub fn Area.encloses(self, inner: Area) -> Bool {
+  @west <= inner.west and inner.east <= @east and @south <= inner.south and inner.north <= @north
+}
+
+// Returns the cells of a level that cover this area of level 0.
+pub fn Area.at_level(self, level: Level) -> Area {
+  require not @is_empty()
+
+  Area {
+    west: @west >> level,
+    south: @south >> level,
+    east: ((@east - 1) >> level) + 1,
+    north: ((@north - 1) >> level) + 1,
+  }
+}
+
+// Returns the cells that are in both areas. Even if there are none, the result is within `bounds`.
+pub fn Area.within(self, bounds: Area) -> Area {
+  claim every point: Point { result.has(point) == (@has(point) and bounds.has(point)) }
+  claim bounds.encloses(result)
+
+  Area {
+    west: @west.clamp(bounds.west, bounds.east),
+    south: @south.clamp(bounds.south, bounds.north),
+    east: @east.clamp(bounds.west, bounds.east),
+    north: @north.clamp(bounds.south, bounds.north),
+  }
+}
+
+// Returns the cells that aren't in `other`, as strips to its west, east, south and north. Any of
+// them may be empty.
+pub fn Area.without(self, other: Area) -> [Area; 4] {
+  claim every point: Point {
+    result.count(strip => strip.has(point)) == Int(@has(point) and not other.has(point))
+  }
+
+  claim every strip in result { @encloses(strip) }
+
+  shared = other.within(self)
+
+  // One piece is cheaper to read than the several that an empty area would cut this into.
+  if shared.is_empty() { return [self, shared, shared, shared] }
+  [
+    Area { ..self, east: shared.west },
+    Area { ..self, west: shared.east },
+    Area { ..shared, south: @south, north: shared.south },
+    Area { ..shared, south: shared.north, north: @north },
+  ]
+}
