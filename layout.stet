@@ -1,0 +1,75 @@
+// Says which slot of a square array holds each cell of a window. The array wraps in both
+// directions, so a cell's slot doesn't depend on where the window is.
+import ./area { Area, Point }
+
+// At the upper limit, one level's heights take 4 GiB.
+pub type Side = Int where 1 <= it <= 1 << 15
+
+// The array wraps around just before the column wrap_x and the row wrap_y. Keeping those saves two
+// divisions in each lookup.
+pub type Layout { pub readonly side: Side, pub readonly area: Area, wrap_x: Int, wrap_y: Int }
+  claim @area.columns() <= @side and @area.rows() <= @side
+  claim @area.west < @wrap_x <= @area.west + @side and @wrap_x.floor_mod(@side) == 0
+  claim @area.south < @wrap_y <= @area.south + @side and @wrap_y.floor_mod(@side) == 0
+
+pub fn Layout.new(side: Side, area: Area) -> Layout {
+  require area.columns() <= side, area.rows() <= side
+
+  Layout { side, area, wrap_x: next_wrap(area.west, side), wrap_y: next_wrap(area.south, side) }
+}
+
+fn next_wrap(start: Int, side: Side) -> Int { start - start.floor_mod(side) + side }
+
+pub fn Layout.slot(self, cell: Point) -> Size {
+  require @area.has(cell)
+  claim result < @side * @side
+
+  // The window's position isn't in this formula, which is why a move shifts nothing.
+  claim result == cell.y.floor_mod(@side) * @side + cell.x.floor_mod(@side)
+
+  offset(cell.y, @wrap_y, @side) * @side + offset(cell.x, @wrap_x, @side)
+}
+
+fn offset(position: Int, wrap: Int, side: Side) -> Int {
+  position - wrap + if position < wrap { side } else { 0 }
+}
+
+// Cuts an area where the array wraps, into its south-west, south-east, north-west and north-east
+// pieces. Each is a plain rectangle in the array, or is empty.
+pub fn Layout.pieces(self, area: Area) -> [Area; 4] {
+  require @area.encloses(area)
+  claim every cell: Point {
+    result.count(piece => piece.has(cell)) == Int(area.has(cell))
+  }
+
+  claim every piece in result { area.encloses(piece) }
+
+  x = @wrap_x.clamp(area.west, area.east)
+  y = @wrap_y.clamp(area.south, area.north)
+  [
+    Area { ..area, east: x, north: y },
+    Area { ..area, west: x, north: y },
+    Area { ..area, east: x, south: y },
+    Area { ..area, west: x, south: y },
+  ]
+}
+
+// Cells that are next to each other both on the ground and in the array, from `first` eastward.
+pub data Run { first: Point, start: Size, end: Size }
+
+pub inline fn Layout.each_run(self, area: Area, visit: fn(Run)) {
+  for piece in @pieces(area) {
+    if piece.is_empty() { continue }
+    for y in piece.south..piece.north {
+      first = Point { x: piece.west, y }
+      start = @slot(first)
+      visit(Run { first, start, end: start + piece.columns() })
+    }
+  }
+}
+
+// No two cells of a window share a slot, so storing one never overwrites another.
+pub proof fn slots_differ(layout: Layout, a: Point, b: Point) {
+  require layout.area.has(a), layout.area.has(b), a != b
+  claim layout.slot(a) != layout.slot(b)
+}
