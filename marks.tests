@@ -1,0 +1,32 @@
+const slots = 200
+
+// These are at and around the ends of words.
+const edges = [0, 1, 62, 63, 64, 65, 127, 128, 129, 191, 192, 200]
+
+fn marked(marks: Marks, start: Size, end: Size) -> List<Int> {
+  var found = List<Int>()
+  marks.each_in(start, end, slot => found.push(slot))
+  found
+}
+
+test "a range changes just its own slots" {
+  start = each(edges)
+  end = each(edges)
+  var added = Marks(slots), removed = Marks(slots)
+  added.add_range(start, end)
+  removed.add_range(0, slots)
+  removed.remove_range(start, end)
+  for slot in 0..slots {
+    expect added.has(slot) == (start <= slot < end)
+    expect removed.has(slot) != (start <= slot < end)
+  }
+}
+
+test "the marks in a range are visited in order" {
+  var marks = Marks(slots)
+  chosen = [0, 5, 63, 64, 128, 199]
+  for slot in chosen { marks.add(slot) }
+  start = each(edges)
+  end = each(edges)
+  expect marked(marks, start, end) == chosen.filter(slot => start <= slot < end)
+}
