@@ -1,0 +1,47 @@
+// The heights of one level's window.
+import ./area { Area, Point }
+import ./layout { Layout, Side }
+import ./marks { Marks }
+
+// A slot is marked as loaded only while it holds the height of the cell that the layout puts there.
+// Other slots keep whatever they last held.
+pub type Ring { layout: Layout, heights: List<i32>, loaded: Marks }
+
+// The window starts out empty.
+pub fn Ring.new(side: Side) -> Ring {
+  Ring {
+    layout: Layout(side, Area { west: 0, south: 0, east: 0, north: 0 }),
+    heights: List.filled(side * side, i32(0)),
+    loaded: Marks(side * side),
+  }
+}
+
+pub fn Ring.area(self) -> Area { @layout.area }
+
+pub inline fn Ring.get(self, cell: Point) -> i32? { @heights[try @loaded_slot(cell)] }
+
+inline fn Ring.loaded_slot(self, cell: Point) -> Size? {
+  if not @layout.area.has(cell) { return none }
+  slot = @layout.slot(cell)
+  if @loaded.has(slot) { slot } else { none }
+}
+
+// Moves the window, and forgets the cells that leave it.
+pub fn Ring.move_to(edit self, area: Area) {
+  for leaving in @layout.area.without(area) {
+    @layout.each_run(leaving, run => @loaded.remove_range(run.start, run.end))
+  }
+
+  @layout = Layout(@layout.side, area)
+}
+
+// Stores the cells of `wanted`, out of the heights of a `source` area that encloses it.
+pub fn Ring.store(edit self, wanted: Area, source: Area, heights: [i32]) {
+  require source.encloses(wanted), heights.size == source.cell_count()
+
+  @layout.each_run(wanted, run => {
+    from = (run.first.y - source.south) * source.columns() + run.first.x - source.west
+    @heights[run.start..run.end].copy_from(heights[from..from + run.end - run.start])
+    @loaded.add_range(run.start, run.end)
+  })
+}
