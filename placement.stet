@@ -1,0 +1,20 @@
+// Decides where the windows go.
+import ./area { Area, Level, Point }
+import ./layout { Side }
+
+// Returns the cells of a level that are both on the map and in the square around `centre`.
+pub fn window(map: Area, centre: Point, side: Side, level: Level) -> Area {
+  require not map.is_empty()
+  claim result.columns() <= side and result.rows() <= side
+
+  bounds = map.at_level(level)
+  middle = centre.at_level(level)
+  west = middle.x - side / 2
+  south = middle.y - side / 2
+  Area {
+    west: west.clamp(bounds.west, bounds.east),
+    south: south.clamp(bounds.south, bounds.north),
+    east: (west + side).clamp(bounds.west, bounds.east),
+    north: (south + side).clamp(bounds.south, bounds.north),
+  }
+}

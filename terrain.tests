@@ -1,0 +1,123 @@
+const mine = Area { west: -1000, south: -1000, east: 1000, north: 1000 }
+
+fn at(x: Coordinate, y: Coordinate) -> Point { Point { x, y } }
+
+fn box(west: Coordinate, south: Coordinate, east: Coordinate, north: Coordinate) -> Area {
+  Area { west, south, east, north }
+}
+
+// No two cells of the mine have the same height, so one from the wrong place can't pass.
+fn ground(level: Level, x: Int, y: Int) -> i32 { i32((y * 2000 + x) * 32 + level) }
+
+fn heights_for(request: Request) -> List<i32> {
+  var heights = List<i32>()
+  for y in request.area.south..request.area.north {
+    for x in request.area.west..request.area.east { heights.push(ground(request.level, x, y)) }
+  }
+
+  heights
+}
+
+fn Terrain.requests(edit self) -> List<Request> {
+  var requests = List<Request>()
+  while @next_request() is some(request) { requests.push(request) }
+  requests
+}
+
+fn Terrain.answer(edit self, request: Request) { @load(request, heights_for(request)) }
+
+fn Terrain.answer_all(edit self) {
+  for request in @requests() { @answer(request) }
+}
+
+fn Terrain.drive(edit self, x: Coordinate, y: Coordinate) { @move_to(at(x, y)) }
+
+// Three windows of 8 by 8 cells, centred on the vehicle at 0, 0.
+fn empty_terrain(map: Area = mine) -> Terrain { Terrain(map, at(0, 0), 8, 3) }
+
+fn loaded_terrain(map: Area = mine) -> Terrain {
+  var terrain = empty_terrain(map)
+  terrain.answer_all()
+  terrain
+}
+
+fn strips(requests: [Request]) -> List<(Int, Area)> {
+  requests.map(request => (Int(request.level), request.area))
+}
+
+test "at the start, each whole window is requested, coarsest first" {
+  var terrain = empty_terrain()
+  expect terrain.height_at(at(0, 0)) is none and not terrain.is_loaded()
+  whole = box(-4, -4, 4, 4)
+  expect strips(terrain.requests()) == [(2, whole), (1, whole), (0, whole)]
+}
+
+test "heights get coarser away from the vehicle" {
+  terrain = loaded_terrain()
+  expect terrain.is_loaded()
+  expect terrain.height_at(at(3, -4)) == Sample { height: ground(0, 3, -4), level: 0 }
+  expect terrain.height_at(at(4, -5)) == Sample { height: ground(1, 2, -3), level: 1 }
+  expect terrain.height_at(at(-16, 15)) == Sample { height: ground(2, -4, 3), level: 2 }
+  expect terrain.height_at(at(16, 0)) is none
+}
+
+test "a step requests one strip, and a coarser level stands in until it arrives" {
+  var terrain = loaded_terrain()
+  terrain.drive(1, 0)
+  requests = terrain.requests()
+  expect strips(requests) == [(0, box(4, -4, 5, 4))]
+  expect terrain.height_at(at(4, 0)) == Sample { height: ground(1, 2, 0), level: 1 }
+  terrain.answer(requests[0])
+  expect terrain.height_at(at(4, 0)) == Sample { height: ground(0, 4, 0), level: 0 }
+}
+
+test "a late answer doesn't land in slots that other cells now have" {
+  var terrain = empty_terrain()
+  late = terrain.requests()
+  terrain.drive(3, 0)
+  terrain.answer_all()
+  for request in late { terrain.answer(request) }
+  for x in -1..7 {
+    expect terrain.height_at(at(x, 0))?.height == ground(0, x, 0)
+  }
+
+  expect terrain.is_loaded()
+}
+
+test "a request that's given up is made again, for what's still in the window" {
+  var terrain = empty_terrain()
+  finest = terrain.requests()[2]
+  terrain.drive(1, 0)
+  _ = terrain.requests()
+  terrain.retry(finest)
+  expect strips(terrain.requests()) == [(0, box(-3, -4, 4, 4))]
+}
+
+test "an answer of the wrong size is refused, and the right one is still accepted" {
+  var terrain = empty_terrain()
+  request = try terrain.next_request()
+  expect terrain.load(request, [1, 2, 3]) fails :wrong_size(64, 3)
+  expect terrain.height_at(at(0, 0)) is none
+  terrain.answer(request)
+  expect terrain.height_at(at(0, 0))?.level == 2
+}
+
+test "another terrain's request for another place is ignored" {
+  var terrain = empty_terrain(), other = empty_terrain()
+  other.drive(100, 0)
+  _ = terrain.requests()
+  for request in other.requests() { terrain.answer(request) }
+  expect terrain.height_at(at(0, 0)) is none
+}
+
+test "nothing off the map is requested or returned" {
+  var terrain = empty_terrain(box(-1, 0, 5, 3))
+  requests = terrain.requests()
+  expect strips(requests) == [(2, box(-1, 0, 2, 1)), (1, box(-1, 0, 3, 2)), (0, box(-1, 0, 4, 3))]
+  for request in requests { terrain.answer(request) }
+  expect terrain.height_at(at(4, 0))?.level == 1 and terrain.height_at(at(5, 0)) is none
+  terrain.drive(500, 500)
+  expect terrain.next_request() is none
+}
+
+test "a map with no cells is refused" { expect empty_terrain(box(5, 0, 5, 9)) fails :empty_map }
