@@ -16,6 +16,12 @@ pub fn Marks.remove_range(edit self, start: Size, end: Size) {
   each_word(start, end, (index, mask) => { @words[index] &= ~mask })
 }
 
+pub fn Marks.count_in(self, start: Size, end: Size) -> Size {
+  var count = 0
+  each_word(start, end, (index, mask) => { count += (@words[index] & mask).count_ones() })
+  count
+}
+
 // Visits the marked slots in start..end, in order.
 pub inline fn Marks.each_in(self, start: Size, end: Size, visit: fn(Size)) {
   each_word(start, end, (index, mask) => {

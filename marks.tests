@@ -22,11 +22,12 @@ test "a range changes just its own slots" {
   }
 }
 
-test "the marks in a range are visited in order" {
+test "the marks in a range are counted, and visited in order" {
   var marks = Marks(slots)
   chosen = [0, 5, 63, 64, 128, 199]
   for slot in chosen { marks.add(slot) }
   start = each(edges)
   end = each(edges)
   expect marked(marks, start, end) == chosen.filter(slot => start <= slot < end)
+  expect marks.count_in(start, end) == chosen.count(slot => start <= slot < end)
 }

@@ -4,8 +4,14 @@ import ./layout { Layout, Side }
 import ./marks { Marks }
 
 // A slot is marked as loaded only while it holds the height of the cell that the layout puts there.
-// Other slots keep whatever they last held.
-pub type Ring { layout: Layout, heights: List<i32>, loaded: Marks }
+// Other slots keep whatever they last held. Only a loaded slot is ever marked as corrected.
+pub type Ring {
+  layout: Layout,
+  heights: List<i32>,
+  loaded: Marks,
+  corrected: Marks,
+  pub readonly corrected_count: Size,
+}
 
 // The window starts out empty.
 pub fn Ring.new(side: Side) -> Ring {
@@ -13,6 +19,8 @@ pub fn Ring.new(side: Side) -> Ring {
     layout: Layout(side, Area { west: 0, south: 0, east: 0, north: 0 }),
     heights: List.filled(side * side, i32(0)),
     loaded: Marks(side * side),
+    corrected: Marks(side * side),
+    corrected_count: 0,
   }
 }
 
@@ -26,10 +34,11 @@ inline fn Ring.loaded_slot(self, cell: Point) -> Size? {
   if @loaded.has(slot) { slot } else { none }
 }
 
-// Moves the window, and forgets the cells that leave it.
+// Moves the window, and forgets the cells that leave it. Their corrections have to be saved first.
 pub fn Ring.move_to(edit self, area: Area) {
   for leaving in @layout.area.without(area) {
     @layout.each_run(leaving, run => @loaded.remove_range(run.start, run.end))
+    @mark_saved(leaving)
   }
 
   @layout = Layout(@layout.side, area)
@@ -43,5 +52,32 @@ pub fn Ring.store(edit self, wanted: Area, source: Area, heights: [i32]) {
     from = (run.first.y - source.south) * source.columns() + run.first.x - source.west
     @heights[run.start..run.end].copy_from(heights[from..from + run.end - run.start])
     @loaded.add_range(run.start, run.end)
+  })
+}
+
+// Changes a cell's height, or returns false if the cell isn't loaded.
+pub fn Ring.correct(edit self, cell: Point, height: i32) -> Bool {
+  slot = @loaded_slot(cell) else return false
+  @heights[slot] = height
+  if not @corrected.has(slot) { @corrected_count += 1 }
+  @corrected.add(slot)
+  true
+}
+
+// Visits each cell of an area that has an unsaved correction, with its height.
+pub fn Ring.each_correction(self, area: Area, visit: fn(Point, i32)) {
+  if @corrected_count == 0 { return }
+  @layout.each_run(area, run => {
+    @corrected.each_in(run.start, run.end, slot => {
+      visit(Point { x: run.first.x + slot - run.start, y: run.first.y }, @heights[slot])
+    })
+  })
+}
+
+pub fn Ring.mark_saved(edit self, area: Area) {
+  if @corrected_count == 0 { return }
+  @layout.each_run(area, run => {
+    @corrected_count -= @corrected.count_in(run.start, run.end)
+    @corrected.remove_range(run.start, run.end)
   })
 }

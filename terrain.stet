@@ -17,19 +17,23 @@ pub type Side = layout.Side
 pub type Request = gaps.Request
 pub type LevelCount = Int where 1 <= it <= 32
 
-pub type Problem = empty_map | wrong_size(expected: Int, given: Int)
+pub type Problem = empty_map | wrong_size(expected: Int, given: Int) | not_loaded
 
 Problem is Shown {
   fn text(self) -> Text {
     match self {
       :empty_map => "the map has no cells"
       :wrong_size(expected, given) => "the strip has {expected} cells, but got {given} heights"
+      :not_loaded => "the cell to correct isn't loaded"
     }
   }
 }
 
 // A height, and the level that it came from.
 pub data Sample { height: i32, level: Level }
+
+// A height to write to the height map. `cell` is counted in the cells of `level`.
+pub data Correction { cell: Point, height: i32, level: Level }
 
 pub type Terrain {
   pub readonly map: Area,
@@ -50,7 +54,7 @@ pub fn Terrain.new(map: Area, start: Point, side: Side, levels: LevelCount) -> T
     gaps: gaps.Gaps(),
   }
 
-  terrain.move_to(start)
+  terrain.place_windows(start)
   terrain
 }
 
@@ -64,9 +68,34 @@ pub fn Terrain.window(self, level: Level) -> Area {
 }
 
 // Follows the vehicle to a position, which may be any distance away, or off the map.
-pub fn Terrain.move_to(edit self, position: Point) {
+//
+// If any corrected cells are about to leave, it first calls `save` once with all of them. By the
+// time that returns, a new read of those cells has to give the corrected heights. If it fails,
+// nothing moves, and the corrections stay here.
+pub fn Terrain.move_to<E>(edit self, position: Point, save: fn([Correction]) fails E) fails E {
+  claim if fails { identical(self, old self) }
+
+  leaving = @corrections_leaving(position)
+  if not leaving.is_empty() { save(leaving) }
+  @place_windows(position)
+}
+
+fn Terrain.corrections_leaving(self, centre: Point) -> List<Correction> {
+  var corrections = List<Correction>()
+  for level, ring in @rings {
+    for strip in ring.area().without(placement.window(@map, centre, @side, level)) {
+      ring.each_correction(strip, (cell, height) => {
+        corrections.push(Correction { cell, height, level })
+      })
+    }
+  }
+
+  corrections
+}
+
+fn Terrain.place_windows(edit self, centre: Point) {
   for level in 0..@rings.size {
-    window = placement.window(@map, position, @side, level)
+    window = placement.window(@map, centre, @side, level)
     if window == @rings[level].area() { continue }
     @gaps.move_window(level, @rings[level].area(), window)
     @rings[level].move_to(window)
@@ -101,4 +130,33 @@ pub fn Terrain.height_at(self, point: Point) -> Sample? {
   }
 
   none
+}
+
+// Changes the height of the cell that has a point in it, on one level only. Queries see the change
+// at once, and it's handed back for saving when the cell leaves.
+pub fn Terrain.correct(edit self, point: Point, height: i32, level: Level = 0) fails Problem {
+  require level < @levels()
+
+  if not @map.has(point) or not @rings[level].correct(point.at_level(level), height) {
+    fail :not_loaded
+  }
+}
+
+// Counts the corrected cells that haven't been saved.
+pub fn Terrain.unsaved(self) -> Int { @rings.sum(ring => ring.corrected_count) }
+
+// Calls `save` once with every unsaved correction, if there are any. Call this before you drop the
+// Terrain. If `save` fails, they all stay unsaved.
+pub fn Terrain.flush<E>(edit self, save: fn([Correction]) fails E) fails E {
+  claim if fails { identical(self, old self) }
+
+  var corrections = List<Correction>()
+  for level, ring in @rings {
+    ring.each_correction(ring.area(), (cell, height) => {
+      corrections.push(Correction { cell, height, level })
+    })
+  }
+
+  if not corrections.is_empty() { save(corrections) }
+  for edit ring in @rings { ring.mark_saved(ring.area()) }
 }

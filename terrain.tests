@@ -30,7 +30,12 @@ fn Terrain.answer_all(edit self) {
   for request in @requests() { @answer(request) }
 }
 
-fn Terrain.drive(edit self, x: Coordinate, y: Coordinate) { @move_to(at(x, y)) }
+// Moves, and returns what was handed back for saving.
+fn Terrain.drive(edit self, x: Coordinate, y: Coordinate) -> ignorable List<Correction> {
+  var saved = List<Correction>()
+  @move_to(at(x, y), corrections => saved.extend(corrections))
+  saved
+}
 
 // Three windows of 8 by 8 cells, centred on the vehicle at 0, 0.
 fn empty_terrain(map: Area = mine) -> Terrain { Terrain(map, at(0, 0), 8, 3) }
@@ -121,3 +126,68 @@ test "nothing off the map is requested or returned" {
 }
 
 test "a map with no cells is refused" { expect empty_terrain(box(5, 0, 5, 9)) fails :empty_map }
+
+test "a corrected cell is handed back once, with its last height, on the step that it leaves" {
+  var terrain = loaded_terrain()
+  terrain.correct(at(-3, 2), 70)
+  terrain.correct(at(-3, 2), 77)
+  expect terrain.height_at(at(-3, 2))?.height == 77 and terrain.unsaved() == 1
+  expect terrain.drive(1, 0).is_empty()
+  expect terrain.drive(2, 0) == [Correction { cell: at(-3, 2), height: 77, level: 0 }]
+  terrain.answer_all()
+  expect terrain.unsaved() == 0 and terrain.drive(500, 0).is_empty()
+}
+
+test "a jump hands back the corrections of every level" {
+  var terrain = loaded_terrain()
+  terrain.correct(at(3, 3), 1)
+  terrain.correct(at(-9, 9), 2, level: 2)
+  expect terrain.drive(-700, 900) == [
+    Correction { cell: at(3, 3), height: 1, level: 0 },
+    Correction { cell: at(-3, 2), height: 2, level: 2 },
+  ]
+}
+
+data DiskFull {}
+
+test "if saving fails, nothing moves and the correction is handed back again" {
+  var terrain = loaded_terrain()
+  terrain.correct(at(0, 0), 5)
+  expect terrain.move_to(at(50, 0), _ => fail DiskFull {}) fails DiskFull {}
+  expect terrain.flush(_ => fail DiskFull {}) fails DiskFull {}
+  expect terrain.height_at(at(0, 0))?.height == 5 and terrain.is_loaded()
+  expect terrain.drive(50, 0) == [Correction { cell: at(0, 0), height: 5, level: 0 }]
+}
+
+test "a flush saves corrections that haven't left, and keeps their heights" {
+  var terrain = loaded_terrain(), saved = List<Correction>()
+  terrain.correct(at(1, 1), 5)
+  terrain.flush(corrections => saved.extend(corrections))
+  expect saved == [Correction { cell: at(1, 1), height: 5, level: 0 }]
+  expect terrain.height_at(at(1, 1))?.height == 5 and terrain.unsaved() == 0
+  expect terrain.drive(50, 0).is_empty()
+}
+
+test "a cell that isn't loaded can't be corrected" {
+  var terrain = loaded_terrain()
+  terrain.drive(1, 0)
+  expect terrain.correct(each(at(4, 0), at(-4, 0), at(5000, 0)), 5) fails :not_loaded
+  expect terrain.unsaved() == 0
+}
+
+test "an answer that was read before a correction was saved can't bring the old height back" {
+  var terrain = empty_terrain()
+  early = terrain.requests()[2]
+  terrain.drive(50, 0)
+  terrain.drive(0, 0)
+  terrain.answer_all()
+  terrain.correct(at(0, 0), 5)
+  terrain.answer(early)
+  expect terrain.height_at(at(0, 0))?.height == 5
+
+  terrain.drive(50, 0)
+  terrain.drive(0, 0)
+  _ = terrain.requests()
+  terrain.answer(early)
+  expect terrain.height_at(at(0, 0)) is none
+}
