@@ -15,6 +15,10 @@ pub fn Gaps.new() -> Gaps { Gaps { list: [], last_ticket: 0 } }
 
 pub fn Gaps.is_empty(self) -> Bool { @list.is_empty() }
 
+pub fn Gaps.any_in(self, level: Level, area: Area) -> Bool {
+  @list.any(gap => gap.level == level and not gap.area.within(area).is_empty())
+}
+
 // Follows a level's window from one area to another.
 pub fn Gaps.move_window(edit self, level: Level, from: Area, to: Area) {
   for edit gap in @list {

@@ -1,7 +1,8 @@
 // The heights of one level's window.
-import ./area { Area, Point }
+import ./area { Area, Level, Point }
 import ./layout { Layout, Side }
 import ./marks { Marks }
+import ./view { Patch }
 
 // A slot is marked as loaded only while it holds the height of the cell that the layout puts there.
 // Other slots keep whatever they last held. Only a loaded slot is ever marked as corrected.
@@ -32,6 +33,11 @@ inline fn Ring.loaded_slot(self, cell: Point) -> Size? {
   if not @layout.area.has(cell) { return none }
   slot = @layout.slot(cell)
   if @loaded.has(slot) { slot } else { none }
+}
+
+// The caller has to know that the whole area is loaded.
+pub fn Ring.patch(self, level: Level, area: Area) -> Patch {
+  view.patch(level, area, @layout, @heights)
 }
 
 // Moves the window, and forgets the cells that leave it. Their corrections have to be saved first.

@@ -8,6 +8,7 @@ import ./gaps
 import ./layout
 import ./placement
 import ./ring { Ring }
+import ./view
 
 pub type Coordinate = area.Coordinate
 pub type Point = area.Point
@@ -15,6 +16,8 @@ pub type Area = area.Area
 pub type Level = area.Level
 pub type Side = layout.Side
 pub type Request = gaps.Request
+pub type Patch = view.Patch
+pub type View = view.View
 pub type LevelCount = Int where 1 <= it <= 32
 
 pub type Problem = empty_map | wrong_size(expected: Int, given: Int) | not_loaded
@@ -130,6 +133,26 @@ pub fn Terrain.height_at(self, point: Point) -> Sample? {
   }
 
   none
+}
+
+// Returns the cells that cover an area, from the finest level that has all of them loaded. It's
+// none if no level does, or if the area is empty or reaches off the map.
+pub fn Terrain.patch(self, ground: Area) -> Patch? {
+  for level in 0..@rings.size {
+    if @patch_at_level(ground, level) is some(patch) { return patch }
+  }
+
+  none
+}
+
+// Like `patch`, but looks at just one level.
+pub fn Terrain.patch_at_level(self, ground: Area, level: Level) -> Patch? {
+  require level < @levels()
+
+  if ground.is_empty() or not @map.encloses(ground) { return none }
+  cells = ground.at_level(level)
+  if not @rings[level].area().encloses(cells) or @gaps.any_in(level, cells) { return none }
+  @rings[level].patch(level, cells)
 }
 
 // Changes the height of the cell that has a point in it, on one level only. Queries see the change

@@ -191,3 +191,31 @@ test "an answer that was read before a correction was saved can't bring the old 
   terrain.answer(early)
   expect terrain.height_at(at(0, 0)) is none
 }
+
+fn view_areas(patch: Patch) -> List<Area> { patch.views().map(view => view.area) }
+
+test "an area comes in one, two or four views, as the array wraps" {
+  terrain = loaded_terrain()
+  expect view_areas(try terrain.patch(box(0, 1, 4, 3))) == [box(0, 1, 4, 3)]
+  expect view_areas(try terrain.patch(box(1, -2, 3, 2))) == [box(1, -2, 3, 0), box(1, 0, 3, 2)]
+
+  patch = try terrain.patch(box(-1, -2, 3, 1))
+  expect view_areas(patch)
+    == [box(-1, -2, 0, 0), box(0, -2, 3, 0), box(-1, 0, 0, 1), box(0, 0, 3, 1)]
+
+  expect patch.views()[1].row(-1) == [ground(0, 0, -1), ground(0, 1, -1), ground(0, 2, -1)]
+}
+
+test "an area with one missing strip comes from a coarser level" {
+  var terrain = loaded_terrain()
+  terrain.drive(1, 0)
+  expect terrain.patch(box(1, 0, 4, 2))?.level == 0
+  patch = try terrain.patch(box(1, 0, 5, 2))
+  expect patch.level == 1 and patch.area == box(0, 0, 3, 1)
+  expect terrain.patch_at_level(box(1, 0, 5, 2), 0) is none
+}
+
+test "an area that's empty, too large or partly off the map has no views" {
+  expect loaded_terrain().patch(each(box(1, 1, 1, 3), box(0, 0, 17, 1))) is none
+  expect loaded_terrain(box(0, 0, 3, 3)).patch(box(0, 0, 4, 3)) is none
+}

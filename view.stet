@@ -1,0 +1,37 @@
+// Rectangles of heights that are borrowed from a ring, without copying.
+import ./area { Area, Level, Point }
+import ./layout { Layout }
+
+// `heights` is private because other places' cells lie between one row and the next.
+pub type View { pub readonly area: Area, stride: Size, heights: [i32] }
+
+// Returns the heights along y, from the view's west edge to its east edge.
+pub fn View.row(self, y: Int) -> [i32] {
+  require @area.south <= y < @area.north
+
+  start = (y - @area.south) * @stride
+  @heights[start..start + @area.columns()]
+}
+
+// An area of one level, in as many views as the array's wrapping cuts it into. Its area and theirs
+// are counted in that level's cells.
+pub type Patch { pub readonly level: Level, pub readonly area: Area, found: [View; 4], count: Size }
+  where count <= 4
+
+// Returns one to four views, southern before northern and western before eastern.
+pub fn Patch.views(self) -> [View] { @found[..@count] }
+
+pub fn patch(level: Level, area: Area, layout: Layout, heights: [i32]) -> Patch {
+  from heights
+
+  var found = [View { area, stride: 0, heights: heights[..0] }; 4], count = 0
+  for piece in layout.pieces(area) {
+    if piece.is_empty() { continue }
+    start = layout.slot(Point { x: piece.west, y: piece.south })
+    end = start + (piece.rows() - 1) * layout.side + piece.columns()
+    found[count] = View { area: piece, stride: layout.side, heights: heights[start..end] }
+    count += 1
+  }
+
+  Patch { level, area, found, count }
+}
