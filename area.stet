@@ -1,7 +1,9 @@
 // Points and rectangles on a grid of cells. x grows to the east, and y to the north.
 
 // The range is wide enough for millimetre cells anywhere on Earth, and leaves room for arithmetic.
-pub type Coordinate = Int where -(1 << 40) <= it <= 1 << 40
+pub const max_coordinate = 1 << 40
+
+pub type Coordinate = Int where -max_coordinate <= it <= max_coordinate
 
 // Level 0 is the finest. A cell of level n is 2^n of its cells wide.
 pub type Level = Int where 0 <= it < 32

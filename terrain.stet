@@ -4,6 +4,7 @@
 pub module
 
 import ./area
+import ./course { Course }
 import ./gaps
 import ./layout
 import ./placement
@@ -15,17 +16,23 @@ pub type Point = area.Point
 pub type Area = area.Area
 pub type Level = area.Level
 pub type Side = layout.Side
+pub type Reach = course.Reach
 pub type Request = gaps.Request
 pub type Patch = view.Patch
 pub type View = view.View
 pub type LevelCount = Int where 1 <= it <= 32
 
-pub type Problem = empty_map | wrong_size(expected: Int, given: Int) | not_loaded
+pub type Problem =
+  | empty_map
+  | too_far_off_centre
+  | wrong_size(expected: Int, given: Int)
+  | not_loaded
 
 Problem is Shown {
   fn text(self) -> Text {
     match self {
       :empty_map => "the map has no cells"
+      :too_far_off_centre => "lead and slack have to add up to less than half of the side"
       :wrong_size(expected, given) => "the strip has {expected} cells, but got {given} heights"
       :not_loaded => "the cell to correct isn't loaded"
     }
@@ -41,18 +48,31 @@ pub data Correction { cell: Point, height: i32, level: Level }
 pub type Terrain {
   pub readonly map: Area,
   pub readonly side: Side,
+  course: Course,
   rings: List<Ring>,
   gaps: gaps.Gaps,
 } where not map.is_empty() and 1 <= rings.size <= 32
 
 // Makes `levels` windows of `side` by `side` cells, with nothing loaded. `map` is the ground that
 // there are heights for, and nothing outside it is ever requested.
-pub fn Terrain.new(map: Area, start: Point, side: Side, levels: LevelCount) -> Terrain
-    fails Problem {
+//
+// The windows' centre runs up to `lead` cells ahead of the vehicle, and only moves when it's more
+// than `slack` cells out of place. By default those are a quarter and a thirty-second of the side.
+pub fn Terrain.new(
+  map: Area,
+  start: Point,
+  side: Side,
+  levels: LevelCount,
+  lead: Reach? = none,
+  slack: Reach? = none,
+) -> Terrain fails Problem {
   if map.is_empty() { fail :empty_map }
+  start_course = Course(start, lead else (side / 4), slack else (side / 32))
+  if 2 * (start_course.lead + start_course.slack) >= side { fail :too_far_off_centre }
   var terrain = Terrain {
     map,
     side,
+    course: start_course,
     rings: List.filled_by(levels, _ => Ring(side)),
     gaps: gaps.Gaps(),
   }
@@ -60,6 +80,8 @@ pub fn Terrain.new(map: Area, start: Point, side: Side, levels: LevelCount) -> T
   terrain.place_windows(start)
   terrain
 }
+
+pub fn Terrain.position(self) -> Point { @course.position }
 
 pub fn Terrain.levels(self) -> LevelCount { @rings.size }
 
@@ -78,9 +100,14 @@ pub fn Terrain.window(self, level: Level) -> Area {
 pub fn Terrain.move_to<E>(edit self, position: Point, save: fn([Correction]) fails E) fails E {
   claim if fails { identical(self, old self) }
 
-  leaving = @corrections_leaving(position)
-  if not leaving.is_empty() { save(leaving) }
-  @place_windows(position)
+  next = @course.moved_to(position)
+  if next.centre != @course.centre {
+    leaving = @corrections_leaving(next.centre)
+    if not leaving.is_empty() { save(leaving) }
+    @place_windows(next.centre)
+  }
+
+  @course = next
 }
 
 fn Terrain.corrections_leaving(self, centre: Point) -> List<Correction> {

@@ -38,7 +38,7 @@ fn Terrain.drive(edit self, x: Coordinate, y: Coordinate) -> ignorable List<Corr
 }
 
 // Three windows of 8 by 8 cells, centred on the vehicle at 0, 0.
-fn empty_terrain(map: Area = mine) -> Terrain { Terrain(map, at(0, 0), 8, 3) }
+fn empty_terrain(map: Area = mine) -> Terrain { Terrain(map, at(0, 0), 8, 3, lead: 0, slack: 0) }
 
 fn loaded_terrain(map: Area = mine) -> Terrain {
   var terrain = empty_terrain(map)
@@ -218,4 +218,17 @@ test "an area with one missing strip comes from a coarser level" {
 test "an area that's empty, too large or partly off the map has no views" {
   expect loaded_terrain().patch(each(box(1, 1, 1, 3), box(0, 0, 17, 1))) is none
   expect loaded_terrain(box(0, 0, 3, 3)).patch(box(0, 0, 4, 3)) is none
+}
+
+test "by default, the window reaches further ahead than behind" {
+  var terrain = Terrain(mine, at(0, 0), 64, 2)
+  terrain.drive(200, 0)
+  expect terrain.window(0) == box(200 - 16, -32, 200 + 48, 32)
+  expect terrain.position() == at(200, 0)
+}
+
+test "settings that could leave the vehicle outside its window are refused" {
+  expect Terrain(mine, at(0, 0), 8, 1, lead: 3, slack: 1) fails :too_far_off_centre
+  expect Terrain(mine, at(0, 0), 9, 1, lead: 3, slack: 1) succeeds
+  expect Terrain(mine, at(0, 0), each(1..70), 1) succeeds
 }

@@ -1,0 +1,52 @@
+fn drive(edit course: Course, steps: Int, east: Int, north: Int) {
+  for _ in 0..steps {
+    course = course.moved_to(Point { x: course.position.x + east, y: course.position.y + north })
+  }
+}
+
+fn lead_of(course: Course) -> (Int, Int) {
+  (course.centre.x - course.position.x, course.centre.y - course.position.y)
+}
+
+const origin = Point { x: 0, y: 0 }
+
+test "the centre draws ahead, as far as the lead" {
+  var course = Course(origin, 16, 0)
+  drive(edit course, 5, -1, 0)
+  expect lead_of(course) == (-5, 0)
+  drive(edit course, 100, -1, 0)
+  expect lead_of(course) == (-16, 0)
+}
+
+test "after a turn, the lead swings to the new direction" {
+  var course = Course(origin, 16, 0)
+  drive(edit course, 100, 0, 1)
+  drive(edit course, 100, 1, 0)
+  expect lead_of(course) == (16, 0)
+  drive(edit course, 200, -2, -1)
+  expect lead_of(course).0 == -16 and -8 <= lead_of(course).1 <= -7
+}
+
+test "a wavering position leaves the centre alone" {
+  var course = Course(origin, 16, 2)
+  for _ in 0..50 {
+    drive(edit course, 1, 1, -1)
+    drive(edit course, 1, -1, 1)
+    expect course.centre == origin
+  }
+}
+
+test "on a slanting road, the centre never goes back over ground that it has left" {
+  var course = Course(origin, 16, 2)
+  for step in 0..600 {
+    before = course.centre
+    drive(edit course, 1, Int(step % 4 != 0), Int(step % 4 == 0))
+    expect course.centre.x >= before.x and course.centre.y >= before.y
+  }
+}
+
+test "a jump between the furthest corners doesn't overflow" {
+  far = area.max_coordinate
+  course = Course(Point { x: -far, y: far }, 16_000, 0).moved_to(Point { x: far, y: -far })
+  expect course.centre == course.position
+}
