@@ -1,5 +1,5 @@
 // Follows the vehicle, and keeps the point that the windows are centred on ahead of it.
-import ./area { Coordinate, Point }
+import ./area { Area, Coordinate, Level, Point }
 
 // A distance within a window, in cells of level 0.
 pub type Reach = Int where 0 <= it < 1 << 15
@@ -12,21 +12,24 @@ pub type Course {
   pub readonly slack: Reach,
   pub readonly position: Point,
   pub readonly centre: Point,
-  offset: (Int, Int),  // From the vehicle to where the centre should be.
+  offset: (Int, Int),   // From the vehicle to where the centre should be.
+  heading: (Int, Int),  // The last step that went anywhere.
 }
   claim (@centre.x - @position.x).abs() <= @lead + @slack
   claim (@centre.y - @position.y).abs() <= @lead + @slack
 
 pub fn Course.new(start: Point, lead: Reach, slack: Reach) -> Course {
-  Course { lead, slack, position: start, centre: start, offset: (0, 0) }
+  Course { lead, slack, position: start, centre: start, offset: (0, 0), heading: (0, 0) }
 }
 
 // Each step is added to the offset, which is then cut back to `lead`. So it swings round over the
 // distance of a turn, and one step backward doesn't throw the windows to the other side.
 pub fn Course.moved_to(self, position: Point) -> Course {
+  if position == @position { return self }
+  heading = (position.x - @position.x, position.y - @position.y)
   offset = shortened(
-    @offset.0 + (position.x - @position.x) * parts_per_cell,
-    @offset.1 + (position.y - @position.y) * parts_per_cell,
+    @offset.0 + heading.0 * parts_per_cell,
+    @offset.1 + heading.1 * parts_per_cell,
     @lead * parts_per_cell,
   )
 
@@ -35,7 +38,32 @@ pub fn Course.moved_to(self, position: Point) -> Course {
     y: follow(@centre.y, position.y + offset.1 / parts_per_cell, @slack),
   }
 
-  Course { ..self, position, centre, offset }
+  Course { ..self, position, centre, offset, heading }
+}
+
+// Where a strip's nearest cell is, from most to least urgent. The last three are quarters of a
+// turn.
+type Bearing = underfoot | ahead | beside | behind
+
+// Returns a key that's lowest for the strip to read first: by bearing, then the nearest, and then
+// the coarsest, since that one can stand in for the others.
+pub fn Course.priority(self, level: Level, strip: Area) -> (Int, Int, Int) {
+  east = distance(@position.x, strip.west, strip.east, level)
+  north = distance(@position.y, strip.south, strip.north, level)
+  (Int(@bearing(east, north)), max(east.abs(), north.abs()), -level)
+}
+
+// Returns the signed distance from a position to the nearest ground under a level's start..end.
+fn distance(position: Coordinate, start: Coordinate, end: Coordinate, level: Level) -> Int {
+  width = 1 << level
+  position.clamp(start * width, end * width - 1) - position
+}
+
+fn Course.bearing(self, east: Int, north: Int) -> Bearing {
+  if east == 0 and north == 0 { return :underfoot }
+  along = i128(east) * @heading.0 + i128(north) * @heading.1
+  across = (i128(east) * @heading.1 - i128(north) * @heading.0).abs()
+  if along >= across { :ahead } else if along >= -across { :beside } else { :behind }
 }
 
 // Scales a vector down until neither part is beyond the limit.

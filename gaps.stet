@@ -1,5 +1,6 @@
 // Keeps track of the strips that are in a window but not loaded, and of who was asked for them.
 import ./area { Area, Level }
+import ./course { Course }
 
 // A strip to read from the height map. `area` is counted in the cells of `level`.
 pub type Request { pub readonly level: Level, pub readonly area: Area, ticket: Int }
@@ -31,9 +32,10 @@ pub fn Gaps.move_window(edit self, level: Level, from: Area, to: Area) {
   }
 }
 
-// Makes a request for a gap that has none out, coarsest first.
-pub fn Gaps.request(edit self) -> Request? {
-  index = try @list.find_min_by(gap => (gap.ticket is not none, -gap.level))
+// Makes a request for the most urgent gap that has none out.
+pub fn Gaps.request(edit self, course: Course) -> Request? {
+  index =
+    try @list.find_min_by(gap => (gap.ticket is not none, course.priority(gap.level, gap.area)))
   edit gap = @list[index]
   if gap.ticket is not none { return none }
   @last_ticket += 1

@@ -132,9 +132,12 @@ fn Terrain.place_windows(edit self, centre: Point) {
   }
 }
 
-// Returns a strip to read, or none if every missing strip has been requested. Each request has to
-// end with `load` or `retry`, which may come in any order and after any number of moves.
-pub fn Terrain.next_request(edit self) -> Request? { @gaps.request() }
+// Returns the most urgent strip to read, or none if every missing strip has been requested. Strips
+// under the vehicle come first, and then those ahead of it, beside it and behind it.
+//
+// Each request has to end with `load` or `retry`, which may come in any order and after any number
+// of moves.
+pub fn Terrain.next_request(edit self) -> Request? { @gaps.request(@course) }
 
 // Takes the heights for a request, in rows from south to north that each run from west to east.
 // Cells that have left the window since the request are ignored, and so is a second answer.

@@ -232,3 +232,29 @@ test "settings that could leave the vehicle outside its window are refused" {
   expect Terrain(mine, at(0, 0), 9, 1, lead: 3, slack: 1) succeeds
   expect Terrain(mine, at(0, 0), each(1..70), 1) succeeds
 }
+
+test "the strip in the direction of travel is requested before the one at the side" {
+  var eastward = loaded_terrain(), southward = loaded_terrain()
+  eastward.drive(2, 1)
+  expect strips(eastward.requests())
+    == [(0, box(4, -3, 6, 5)), (1, box(4, -4, 5, 4)), (0, box(-2, 4, 4, 5))]
+
+  southward.drive(1, -2)
+  expect strips(southward.requests()) == [
+    (0, box(-3, -6, 4, -4)),
+    (1, box(-4, -5, 4, -4)),
+    (2, box(-4, -5, 4, -4)),
+    (0, box(4, -6, 5, 2)),
+  ]
+}
+
+test "after the vehicle turns back, a nearer strip behind it waits for those ahead" {
+  var terrain = Terrain(mine, at(0, 0), 8, 1, lead: 0, slack: 0)
+  terrain.answer_all()
+  terrain.drive(3, 0)
+  terrain.drive(3, 1)
+  terrain.drive(2, 1)
+  terrain.drive(2, 1)
+  expect strips(terrain.requests())
+    == [(0, box(-2, -3, -1, 5)), (0, box(-1, 4, 6, 5)), (0, box(4, -3, 6, 4))]
+}
