@@ -151,6 +151,23 @@ pub fn Terrain.load(edit self, request: Request, heights: [i32]) fails Problem {
 // Gives up on a request, so that `next_request` offers its cells again.
 pub fn Terrain.retry(edit self, request: Request) { @gaps.reopen(request) }
 
+// Requests and loads every missing strip, for a caller who can wait. `read` is given an empty list
+// to add the strip's heights to. After a failure, that strip and the rest can be requested again.
+pub fn Terrain.load_missing<E>(edit self, read: fn(Request, edit List<i32>) fails E)
+    fails E | Problem {
+  var heights = List<i32>()
+  while @next_request() is some(request) {
+    heights.clear()
+    {
+      read(request, edit heights)
+      @load(request, heights)
+    } catch problem {
+      @retry(request)
+      fail problem
+    }
+  }
+}
+
 // Says whether every cell of every window is loaded.
 pub fn Terrain.is_loaded(self) -> Bool { @gaps.is_empty() }
 

@@ -258,3 +258,18 @@ test "after the vehicle turns back, a nearer strip behind it waits for those ahe
   expect strips(terrain.requests())
     == [(0, box(-2, -3, -1, 5)), (0, box(-1, 4, 6, 5)), (0, box(4, -3, 6, 4))]
 }
+
+data Unreadable {}
+
+test "load_missing carries on from a read that failed or was short" {
+  var terrain = empty_terrain()
+  expect terrain.load_missing((request, edit heights) => {
+    if request.level == 1 { fail Unreadable {} }
+    heights.append(heights_for(request))
+  }) fails Unreadable {}
+
+  expect terrain.height_at(at(0, 0))?.level == 2
+  expect terrain.load_missing((_, edit heights) => heights.push(1)) fails :wrong_size(64, 1)
+  terrain.load_missing((request, edit heights) => heights.append(heights_for(request)))
+  expect terrain.is_loaded() and terrain.height_at(at(1, 2))?.height == ground(0, 1, 2)
+}
