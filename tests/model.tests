@@ -1,0 +1,293 @@
+// Runs the package beside a plain model that keeps each cell in a Map, with no wrapping, bits or
+// strips. The model only takes from the package where the windows are, and checks that separately.
+import random
+import terrain { Area, Correction, Point, Request, Sample, Terrain }
+
+data Cell { level: Int, x: Int, y: Int }
+
+// `asked` holds the position of a request in World.answers.
+type State = missing | asked(Int) | loaded(i32) | corrected(i32)
+
+// The heights are read when the request is made, so an answer that's held back gets out of date.
+type Answer { request: Request, heights: List<i32> }
+
+type World {
+  terrain: Terrain,
+  cells: Map<Cell, State> = Map(),
+  disk: Map<Cell, i32> = Map(),
+  latest: Map<Cell, i32> = Map(),  // Every correction that was accepted, saved or not.
+  answers: List<Answer> = [],
+}
+
+const map = Area { west: -151, south: -23, east: 149, north: 130 }
+
+fn original(cell: Cell) -> i32 { i32((cell.y * 1000 + cell.x) * 8 + cell.level) }
+
+fn cell_under(point: Point, level: Int) -> Cell {
+  Cell { level, x: point.x.floor_div(2.pow(level)), y: point.y.floor_div(2.pow(level)) }
+}
+
+fn is_in(area: Area, x: Int, y: Int) -> Bool {
+  area.west <= x < area.east and area.south <= y < area.north
+}
+
+fn cells_of(area: Area, level: Int) -> List<Cell> {
+  var cells = List<Cell>()
+  for y in area.south..area.north {
+    for x in area.west..area.east { cells.push(Cell { level, x, y }) }
+  }
+
+  cells
+}
+
+fn World.new(side: Int, levels: Int, lead: Int, slack: Int) -> World {
+  var world = World { terrain: Terrain(map, Point { x: 0, y: 0 }, side, levels, lead, slack) }
+  world.follow_windows([])
+  world
+}
+
+fn World.height(self, cell: Cell) -> i32? {
+  match try @cells.get(cell) {
+    :loaded(height) | :corrected(height) => height
+    :missing | :asked(_) => none
+  }
+}
+
+// Checks that just the corrected cells among `cells` were handed back, once each, and saves them.
+fn World.save(edit self, cells: [Cell], handed_back: [Correction]) {
+  var expected = Map<Cell, i32>()
+  for cell in cells {
+    if @cells.get(cell) is some(:corrected(height)) {
+      expected[cell] = height
+      @cells[cell] = :loaded(height)
+    }
+  }
+
+  got = Map.of(handed_back, it => (Cell { level: it.level, x: it.cell.x, y: it.cell.y }, it.height))
+  expect got == expected and handed_back.size == expected.size
+  for cell, height in got { @disk[cell] = height }
+}
+
+fn World.follow_windows(edit self, handed_back: [Correction]) {
+  leaving = @cells.keys().filter(cell => not is_in(@terrain.window(cell.level), cell.x, cell.y))
+  @save(leaving, handed_back)
+  for cell in leaving { _ = @cells.swap_remove(cell) }
+
+  position = @terrain.position()
+  for level in 0..@terrain.levels() {
+    for cell in cells_of(@terrain.window(level), level) {
+      if not @cells.has(cell) { @cells[cell] = :missing }
+    }
+
+    if is_in(map, position.x, position.y) { expect @cells.has(cell_under(position, level)) }
+  }
+
+  for cell, _ in @cells {
+    parent = Cell { level: cell.level + 1, x: cell.x.floor_div(2), y: cell.y.floor_div(2) }
+    expect parent.level == @terrain.levels() or @cells.has(parent)
+  }
+}
+
+data DiskFull {}
+
+fn World.drive(edit self, to: Point, is_disk_full: Bool) {
+  var handed_back = List<Correction>()
+  _ = @terrain.move_to(to, corrections => {
+    if is_disk_full { fail DiskFull {} }
+    handed_back.extend(corrections)
+  }) catch _ {}
+
+  expect is_disk_full or @terrain.position() == to
+  @follow_windows(handed_back)
+}
+
+fn World.flush(edit self) {
+  var handed_back = List<Correction>()
+  @terrain.flush(corrections => handed_back.extend(corrections))
+  @save(@cells.keys(), handed_back)
+}
+
+// Returns false if there was nothing to request.
+fn World.request(edit self) -> ignorable Bool {
+  request = @terrain.next_request() else {
+    expect not @cells.any((_, state) => state is :missing)
+    return false
+  }
+
+  cells = cells_of(request.area, request.level)
+  expect not cells.is_empty()
+  for cell in cells {
+    expect @cells.get(cell) is some(:missing)
+    @cells[cell] = :asked(@answers.size)
+  }
+
+  @answers.push(Answer { request, heights: cells.map(cell => @disk.get(cell) else original(cell)) })
+  true
+}
+
+fn World.answer(edit self, index: Int, is_read: Bool) {
+  answer = @answers.get(index) else return
+  if is_read {
+    @terrain.load(answer.request, answer.heights)
+  } else {
+    @terrain.retry(answer.request)
+  }
+
+  for i, cell in cells_of(answer.request.area, answer.request.level) {
+    if @cells.get(cell) == some(:asked(index)) {
+      @cells[cell] = if is_read { :loaded(answer.heights[i]) } else { :missing }
+    }
+  }
+}
+
+fn World.catch_up(edit self) {
+  while @request() {}
+  var waiting = Set<Int>()
+  for _, state in @cells {
+    if state is :asked(index) { waiting.add(index) }
+  }
+
+  for index in waiting { @answer(index, true) }
+}
+
+fn World.correct(edit self, point: Point, level: Int, height: i32) {
+  cell = cell_under(point, level)
+  if not is_in(map, point.x, point.y) or @height(cell) is none {
+    expect @terrain.correct(point, height, level) fails :not_loaded
+    return
+  }
+
+  @terrain.correct(point, height, level)
+  @cells[cell] = :corrected(height)
+  @latest[cell] = height
+}
+
+fn World.check_point(self, point: Point) {
+  var expected: Sample? = none
+  for level in reverse 0..@terrain.levels() {
+    cell = cell_under(point, level)
+    height = @height(cell) else continue
+
+    // Whatever was delayed or repeated, a loaded height is this cell's own, and its newest.
+    expect height == (@latest.get(cell) else original(cell))
+    if is_in(map, point.x, point.y) { expected = Sample { height, level } }
+  }
+
+  expect @terrain.height_at(point) == expected
+}
+
+fn World.check_patch(self, ground: Area) {
+  points = cells_of(ground, 0).map(cell => Point { x: cell.x, y: cell.y })
+  if not points.is_empty() and points.all(point => is_in(map, point.x, point.y)) {
+    for level in 0..@terrain.levels() {
+      cells = Set.of(points.map(point => cell_under(point, level)))
+      if cells.any(cell => @height(cell) is none) { continue }
+      patch = @terrain.patch(ground) else panic("a loaded area has no views")
+      expect patch.level == level and 1 <= patch.views().size <= 4
+      var unseen = copy cells
+      for view in patch.views() {
+        for y in view.area.south..view.area.north {
+          for i, height in view.row(y) {
+            cell = Cell { level, x: view.area.west + i, y }
+            expect unseen.swap_remove(cell) and @height(cell) == height
+          }
+        }
+      }
+
+      expect unseen.is_empty()
+      return
+    }
+  }
+
+  expect @terrain.patch(ground) is none
+}
+
+// Offsets are from the vehicle.
+type Step =
+  | drive(Int, Int, Bool)
+  | request
+  | answer(Int, Bool)
+  | catch_up
+  | correct(Int, Int, Int)
+  | flush
+
+fn World.near(self, east: Int, north: Int) -> Point {
+  Point { x: @terrain.position().x + east, y: @terrain.position().y + north }
+}
+
+fn World.take_step(edit self, step: Step, number: Int) {
+  match step {
+    :drive(east, north, is_disk_full) => @drive(@near(east, north), is_disk_full)
+    :request => @request()
+    :answer(age, is_read) => @answer(@answers.size - 1 - age, is_read)
+    :catch_up => @catch_up()
+    :correct(east, north, level) => @correct(@near(east, north), level, i32(10_000_000 + number))
+    :flush => @flush()
+  }
+
+  expect @terrain.unsaved() == @cells.count((_, state) => state is :corrected(_))
+  expect @terrain.is_loaded() == @cells.all((cell, _) => @height(cell) is not none)
+}
+
+fn spread(edit rng: random.Rng, reach: Int) -> Int { rng.below(2 * reach + 1) - reach }
+
+fn World.random_step(self, edit rng: random.Rng) -> Step {
+  side = @terrain.side
+  level = rng.below(@terrain.levels())
+  home = @terrain.position()
+  match rng.below(24) {
+    0..=4 => :drive(spread(edit rng, 2), spread(edit rng, 2), rng.below(5) == 0)
+    5 => :drive(spread(edit rng, side + 1), spread(edit rng, side + 1), rng.below(5) == 0)
+    6 => :drive(spread(edit rng, 3) - home.x, favorite_row(edit rng) - home.y, false)
+    7..=11 => :request
+    12..=15 => :answer(rng.below(8), rng.below(5) != 0)
+    16 => :catch_up
+    17 => :flush
+    else =>
+      :correct(spread(edit rng, side << level >> 1), spread(edit rng, side << level >> 1), level)
+  }
+}
+
+// Going back to a few places revisits saved cells, and crosses the map's edges.
+fn favorite_row(edit rng: random.Rng) -> Int { [0, 0, map.south, map.north][rng.below(4)] }
+
+fn World.wander(edit self, seed: Int, steps: Int) {
+  var rng = random.new(seed)
+  for number in 0..steps {
+    @take_step(@random_step(edit rng), number)
+    for _ in 0..20 {
+      reach = @terrain.side << rng.below(@terrain.levels())
+      @check_point(@near(spread(edit rng, reach), spread(edit rng, reach)))
+    }
+
+    for _ in 0..2 {
+      corner = @near(spread(edit rng, @terrain.side), spread(edit rng, @terrain.side))
+      @check_patch(Area {
+        west: corner.x,
+        south: corner.y,
+        east: corner.x + rng.below(@terrain.side + 2),
+        north: corner.y + rng.below(@terrain.side + 2),
+      })
+    }
+  }
+
+  // No correction was lost on the way.
+  @flush()
+  expect @disk == @latest
+}
+
+type SmallSide = Int where 1 <= it <= 10
+type FewLevels = Int where 1 <= it <= 4
+
+test "small windows agree with the model" (side: SmallSide, levels: FewLevels, seed: u32) {
+  room = (side - 1) / 2
+  lead = Int(seed) % (room + 1)
+  var world = World(side, levels, lead, slack: Int(seed) / 8 % (room - lead + 1))
+  world.wander(seed, 120)
+}
+
+test "windows whose rows are a word of marks or more agree with the model" {
+  side = each(64, 71)
+  var world = World(side, 2, lead: 16, slack: 2)
+  world.wander(side, 120)
+}
