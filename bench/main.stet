@@ -1,0 +1,104 @@
+// Times each operation on windows of 1024 by 1024 cells, over a map of a million cells a side.
+// Pass another side to time that.
+import random
+import terrain { Area, Point, Request, Side, Terrain }
+
+const levels = 8
+const map = Area { west: 0, south: 0, east: 1_000_000, north: 1_000_000 }
+const start = Point { x: 300_000, y: 300_000 }
+
+// `work` returns how many things it did, and a number that depends on all of them.
+fn report<E>(title: Str, unit: Str, work: fn() -> (Int, Int) fails E) fails E {
+  began = Clock.monotonic()
+  (count, checksum) = work()
+  nanoseconds = (Clock.monotonic() - began).float_seconds() * 1e9 / F64(count)
+  Console.print(
+    "{title.pad_end(34)}{nanoseconds.to_fixed(2).pad_start(9)} ns a {unit}  ({checksum})"
+  )
+}
+
+// Answers every request from one buffer, so that only the package's own work is timed.
+fn answer_all(edit ground: Terrain, buffer: [i32]) -> Int {
+  var cells = 0
+  while ground.next_request() is some(request) {
+    ground.load(request, buffer[..request.area.cell_count()])
+    cells += request.area.cell_count()
+  }
+
+  cells
+}
+
+// Returns the number of cells that were loaded.
+fn drive(edit ground: Terrain, buffer: [i32], steps: Int, east: Int, north: Int) -> Int {
+  var cells = 0
+  for _ in 0..steps {
+    ground.move_to(Point { x: ground.position().x + east, y: ground.position().y + north }, _ => {})
+    cells += answer_all(edit ground, buffer)
+  }
+
+  cells
+}
+
+fn query(ground: Terrain, reach: Int) -> (Int, Int) {
+  var rng = random.new(1), total = 0
+  here = ground.position()
+  points = List.filled_by(1 << 16, _ => Point {
+    x: here.x + rng.below(2 * reach) - reach,
+    y: here.y + rng.below(2 * reach) - reach,
+  })
+
+  for _ in 0..200 {
+    for point in points { total += ground.height_at(point)?.height else 0 }
+  }
+
+  (200 * points.size, total)
+}
+
+fn main() {
+  side: Side = if Env.args() is [text] { text.to_int() else panic("not a number") } else { 1024 }
+  buffer = List.filled_by(side * side, i => i32(i))
+  var ground = Terrain(map, start, side, levels)
+  report("first load", "cell", () => (answer_all(edit ground, buffer), 0))
+  report("drive east", "step", () => (100_000, drive(edit ground, buffer, 100_000, 1, 0)))
+  report("drive north", "step", () => (100_000, drive(edit ground, buffer, 100_000, 0, 1)))
+  report("height_at, near the vehicle", "query", () => query(ground, side / 8 + 1))
+  report("height_at, anywhere", "query", () => query(ground, side << (levels - 2)))
+
+  window = ground.window(0)
+  report("patch", "call", () => {
+    var views = 0
+    for i in 0..1_000_000 {
+      views += ground.patch(Area { ..window, west: window.west + i % side })?.views().size else 0
+    }
+
+    (1_000_000, views)
+  })
+
+  report("correct a whole window", "cell", () => {
+    for y in window.south..window.north {
+      for x in window.west..window.east { ground.correct(Point { x, y }, 7) }
+    }
+
+    (window.cell_count(), ground.unsaved())
+  })
+
+  report("jump, saving all of it", "cell", () => {
+    var saved = 0
+    ground.move_to(start, corrections => { saved += corrections.size })
+    (window.cell_count(), saved)
+  })
+
+  var exact = Terrain(map, start, side, levels, slack: 0)
+  _ = answer_all(edit exact, buffer)
+  report(
+    "drive east, with no slack",
+    "step",
+    () => (20_000, drive(edit exact, buffer, 20_000, 1, 0)),
+  )
+
+  for i in 0..100_000 {
+    exact.move_to(Point { x: start.x + i, y: start.y + i }, _ => {})
+  }
+
+  report("catch up after a long stall", "cell", () => (answer_all(edit exact, buffer), 0))
+}
