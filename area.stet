@@ -14,6 +14,8 @@ pub data Point { x: Coordinate, y: Coordinate }
 pub data Area { west: Coordinate, south: Coordinate, east: Coordinate, north: Coordinate }
   where west <= east and south <= north
 
+pub const nowhere = Area { west: 0, south: 0, east: 0, north: 0 }
+
 // Returns the cell of a level that has this point of level 0 in it.
 pub fn Point.at_level(self, level: Level) -> Point { Point { x: @x >> level, y: @y >> level } }
 
@@ -77,4 +79,26 @@ pub fn Area.without(self, other: Area) -> [Area; 4] {
     Area { ..shared, south: @south, north: shared.south },
     Area { ..shared, south: shared.north, north: @north },
   ]
+}
+
+// Returns the strips from each edge of `inner` out to this area's own. They leave out the corners.
+pub fn Area.borders(self, inner: Area) -> [Area; 4] {
+  require @encloses(inner)
+
+  [
+    Area { ..inner, west: @west, east: inner.west },
+    Area { ..inner, west: inner.east, east: @east },
+    Area { ..inner, south: @south, north: inner.south },
+    Area { ..inner, south: inner.north, north: @north },
+  ]
+}
+
+// Returns the smallest area that encloses both.
+pub fn Area.joined(self, other: Area) -> Area {
+  Area {
+    west: min(@west, other.west),
+    south: min(@south, other.south),
+    east: max(@east, other.east),
+    north: max(@north, other.north),
+  }
 }

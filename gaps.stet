@@ -1,59 +1,75 @@
-// Keeps track of the strips that are in a window but not loaded, and of who was asked for them.
+// Keeps track of the cells of one window that aren't loaded, and of who was asked for them.
 import ./area { Area, Level }
-import ./course { Course }
 
 // A strip to read from the height map. `area` is counted in the cells of `level`.
 pub type Request { pub readonly level: Level, pub readonly area: Area, ticket: Int }
 
-// A gap has a ticket while a request for it is out. It shrinks as its cells leave the window, and
-// never grows. So an answer can only fill cells that have been waiting since it was asked for, and
-// none of those can have been corrected in the meantime.
-type Gap { level: Level, area: Area, ticket: Int? = none }
+// A strip that was requested and hasn't arrived. It loses its ticket if the request is given up.
+//
+// It shrinks as its cells leave the window, and never grows. So an answer can only fill cells that
+// have been waiting since it was asked for, and none of those can have been corrected since.
+type Gap { area: Area, ticket: Int? }
 
-pub type Gaps { list: List<Gap>, last_ticket: Int }
+// Every cell of `requested` is either loaded or in one gap, and nobody has asked for the rest of
+// the window. So however many moves go by between reads, they add up to at most four new strips.
+pub type Gaps { level: Level, window: Area, requested: Area, list: List<Gap>, last_ticket: Int }
 
-pub fn Gaps.new() -> Gaps { Gaps { list: [], last_ticket: 0 } }
-
-pub fn Gaps.is_empty(self) -> Bool { @list.is_empty() }
-
-pub fn Gaps.any_in(self, level: Level, area: Area) -> Bool {
-  @list.any(gap => gap.level == level and not gap.area.within(area).is_empty())
+pub fn Gaps.new(level: Level) -> Gaps {
+  Gaps { level, window: area.nowhere, requested: area.nowhere, list: [], last_ticket: 0 }
 }
 
-// Follows a level's window from one area to another.
-pub fn Gaps.move_window(edit self, level: Level, from: Area, to: Area) {
-  for edit gap in @list {
-    if gap.level == level { gap.area = gap.area.within(to) }
-  }
+pub fn Gaps.is_empty(self) -> Bool { not @has_unrequested() and @list.is_empty() }
 
+fn Gaps.has_unrequested(self) -> Bool { @requested != @window and not @window.is_empty() }
+
+// Says whether all of an area's cells are in the window and loaded.
+pub fn Gaps.has_loaded(self, cells: Area) -> Bool {
+  @requested.encloses(cells) and @list.all(gap => gap.area.within(cells).is_empty())
+}
+
+pub fn Gaps.move_to(edit self, window: Area) {
+  @window = window
+  @requested = @requested.within(window)
+  for edit gap in @list { gap.area = gap.area.within(window) }
   @list.retain(gap => not gap.area.is_empty())
-  for area in to.without(from) {
-    if not area.is_empty() { @list.push(Gap { level, area }) }
+}
+
+// Visits each strip that could be requested next. A new strip runs along one whole edge of
+// `requested`, which keeps that a rectangle. A corner goes with whichever of its edges is later.
+pub inline fn Gaps.each_offer(self, visit: fn(Area)) {
+  for gap in @list {
+    if gap.ticket is none { visit(gap.area) }
+  }
+
+  if not @has_unrequested() { return }
+  if @requested.is_empty() { return visit(@window) }
+  for strip in @window.borders(@requested) {
+    if not strip.is_empty() { visit(strip) }
   }
 }
 
-// Makes a request for the most urgent gap that has none out.
-pub fn Gaps.request(edit self, course: Course) -> Request? {
-  index =
-    try @list.find_min_by(gap => (gap.ticket is not none, course.priority(gap.level, gap.area)))
-  edit gap = @list[index]
-  if gap.ticket is not none { return none }
+// Makes a request for a strip that `each_offer` has just visited.
+pub fn Gaps.request(edit self, strip: Area) -> Request {
   @last_ticket += 1
-  gap.ticket = @last_ticket
-  Request { level: gap.level, area: gap.area, ticket: @last_ticket }
+  if edit @list.first_where(gap => gap.area == strip) is some(gap) {
+    gap.ticket = @last_ticket
+  } else {
+    @list.push(Gap { area: strip, ticket: @last_ticket })
+    @requested = if @requested.is_empty() { strip } else { @requested.joined(strip) }
+  }
+
+  Request { level: @level, area: strip, ticket: @last_ticket }
 }
 
 // Removes the gap that a request was for and returns it, unless none of it is still waiting.
 pub fn Gaps.close(edit self, request: Request) -> Area? { @list.remove(try @find(request)).area }
 
-// Gives up on a request, so that another is made for what's left of its gap.
+// Gives up on a request, so that what's left of its gap is offered again.
 pub fn Gaps.reopen(edit self, request: Request) {
   if @find(request) is some(index) { @list[index].ticket = none }
 }
 
 fn Gaps.find(self, request: Request) -> Size? {
-  @list.find_where(gap => {
-    // Another Terrain's request can have the same ticket, so the place has to match too.
-    gap.ticket == request.ticket and gap.level == request.level and request.area.encloses(gap.area)
-  })
+  // Another Terrain's request can have the same ticket, so the place has to match too.
+  @list.find_where(gap => gap.ticket == request.ticket and request.area.encloses(gap.area))
 }

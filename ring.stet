@@ -1,5 +1,6 @@
-// The heights of one level's window.
+// One level's window: its heights, and which of them are missing or corrected.
 import ./area { Area, Level, Point }
+import ./gaps { Gaps, Request }
 import ./layout { Layout, Side }
 import ./marks { Marks }
 import ./view { Patch }
@@ -7,7 +8,9 @@ import ./view { Patch }
 // A slot is marked as loaded only while it holds the height of the cell that the layout puts there.
 // Other slots keep whatever they last held. Only a loaded slot is ever marked as corrected.
 pub type Ring {
+  level: Level,
   layout: Layout,
+  pub readonly gaps: Gaps,
   heights: List<i32>,
   loaded: Marks,
   corrected: Marks,
@@ -15,9 +18,11 @@ pub type Ring {
 }
 
 // The window starts out empty.
-pub fn Ring.new(side: Side) -> Ring {
+pub fn Ring.new(level: Level, side: Side) -> Ring {
   Ring {
-    layout: Layout(side, Area { west: 0, south: 0, east: 0, north: 0 }),
+    level,
+    layout: Layout(side, area.nowhere),
+    gaps: Gaps(level),
     heights: List.filled(side * side, i32(0)),
     loaded: Marks(side * side),
     corrected: Marks(side * side),
@@ -35,9 +40,9 @@ inline fn Ring.loaded_slot(self, cell: Point) -> Size? {
   if @loaded.has(slot) { slot } else { none }
 }
 
-// The caller has to know that the whole area is loaded.
-pub fn Ring.patch(self, level: Level, area: Area) -> Patch {
-  view.patch(level, area, @layout, @heights)
+// Returns views of some cells, if all of them are loaded.
+pub fn Ring.patch(self, cells: Area) -> Patch? {
+  if @gaps.has_loaded(cells) { view.patch(@level, cells, @layout, @heights) } else { none }
 }
 
 // Moves the window, and forgets the cells that leave it. Their corrections have to be saved first.
@@ -48,13 +53,20 @@ pub fn Ring.move_to(edit self, area: Area) {
   }
 
   @layout = Layout(@layout.side, area)
+  @gaps.move_to(area)
 }
 
-// Stores the cells of `wanted`, out of the heights of a `source` area that encloses it.
-pub fn Ring.store(edit self, wanted: Area, source: Area, heights: [i32]) {
-  require source.encloses(wanted), heights.size == source.cell_count()
+pub fn Ring.request(edit self, strip: Area) -> Request { @gaps.request(strip) }
 
-  @layout.each_run(wanted, run => {
+pub fn Ring.retry(edit self, request: Request) { @gaps.reopen(request) }
+
+// Stores the heights of those of a request's cells that are still waiting for it.
+pub fn Ring.load(edit self, request: Request, heights: [i32]) {
+  require heights.size == request.area.cell_count()
+
+  source = request.area
+  waiting = @gaps.close(request) else return
+  @layout.each_run(waiting, run => {
     from = (run.first.y - source.south) * source.columns() + run.first.x - source.west
     @heights[run.start..run.end].copy_from(heights[from..from + run.end - run.start])
     @loaded.add_range(run.start, run.end)

@@ -6,9 +6,9 @@ fn square(west: Coordinate, south: Coordinate) -> Area {
 
 // Its heights are 1 to 9, and it wraps in both directions.
 fn full_ring() -> Ring {
-  var ring = Ring(3)
+  var ring = Ring(0, 3)
   ring.move_to(square(-1, -1))
-  ring.store(square(-1, -1), square(-1, -1), [1, 2, 3, 4, 5, 6, 7, 8, 9])
+  ring.load(ring.request(square(-1, -1)), [1, 2, 3, 4, 5, 6, 7, 8, 9])
   ring
 }
 
@@ -32,12 +32,13 @@ test "a jump of exactly one window forgets everything" {
   expect ring.get(Point { x: each(2..5), y: each(2..5) }) is none
 }
 
-test "only the wanted part of a source is stored" {
-  var ring = Ring(3)
+test "only the part of an answer that's still in the window is stored" {
+  var ring = Ring(0, 3)
+  ring.move_to(square(-1, -1))
+  request = ring.request(square(-1, -1))
+  ring.move_to(square(-2, 0))
   ring.move_to(square(0, 0))
-  ring.store(Area { west: 0, south: 0, east: 1, north: 2 }, square(-1, -1), [
-    1, 2, 3, 4, 5, 6, 7, 8, 9,
-  ])
+  ring.load(request, [1, 2, 3, 4, 5, 6, 7, 8, 9])
   expect ring.get(Point { x: 0, y: 0 }) == 5 and ring.get(Point { x: 0, y: 1 }) == 8
   expect ring.get(Point { x: 1, y: 0 }) is none
 }

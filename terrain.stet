@@ -50,7 +50,6 @@ pub type Terrain {
   pub readonly side: Side,
   course: Course,
   rings: List<Ring>,
-  gaps: gaps.Gaps,
 } where not map.is_empty() and 1 <= rings.size <= 32
 
 // Makes `levels` windows of `side` by `side` cells, with nothing loaded. `map` is the ground that
@@ -73,8 +72,7 @@ pub fn Terrain.new(
     map,
     side,
     course: start_course,
-    rings: List.filled_by(levels, _ => Ring(side)),
-    gaps: gaps.Gaps(),
+    rings: List.filled_by(levels, level => Ring(level, side)),
   }
 
   terrain.place_windows(start)
@@ -126,9 +124,7 @@ fn Terrain.corrections_leaving(self, centre: Point) -> List<Correction> {
 fn Terrain.place_windows(edit self, centre: Point) {
   for level in 0..@rings.size {
     window = placement.window(@map, centre, @side, level)
-    if window == @rings[level].area() { continue }
-    @gaps.move_window(level, @rings[level].area(), window)
-    @rings[level].move_to(window)
+    if window != @rings[level].area() { @rings[level].move_to(window) }
   }
 }
 
@@ -137,19 +133,38 @@ fn Terrain.place_windows(edit self, centre: Point) {
 //
 // Each request has to end with `load` or `retry`, which may come in any order and after any number
 // of moves.
-pub fn Terrain.next_request(edit self) -> Request? { @gaps.request(@course) }
+pub fn Terrain.next_request(edit self) -> Request? {
+  var best: Offer? = none
+  for level, ring in @rings {
+    ring.gaps.each_offer(strip => {
+      priority = @course.priority(level, strip)
+      if best is some(offer) and offer.priority <= priority { return }
+      best = Offer { level, strip, priority }
+    })
+  }
+
+  chosen = try best
+  @rings[chosen.level].request(chosen.strip)
+}
+
+type Offer { level: Level, strip: Area, priority: (Int, Int, Int) }
 
 // Takes the heights for a request, in rows from south to north that each run from west to east.
 // Cells that have left the window since the request are ignored, and so is a second answer.
 pub fn Terrain.load(edit self, request: Request, heights: [i32]) fails Problem {
+  require request.level < @levels()
+
   expected = request.area.cell_count()
   if heights.size != expected { fail :wrong_size(expected, heights.size) }
-  waiting = @gaps.close(request) else return
-  @rings[request.level].store(waiting, request.area, heights)
+  @rings[request.level].load(request, heights)
 }
 
 // Gives up on a request, so that `next_request` offers its cells again.
-pub fn Terrain.retry(edit self, request: Request) { @gaps.reopen(request) }
+pub fn Terrain.retry(edit self, request: Request) {
+  require request.level < @levels()
+
+  @rings[request.level].retry(request)
+}
 
 // Requests and loads every missing strip, for a caller who can wait. `read` is given an empty list
 // to add the strip's heights to. After a failure, that strip and the rest can be requested again.
@@ -169,7 +184,7 @@ pub fn Terrain.load_missing<E>(edit self, read: fn(Request, edit List<i32>) fail
 }
 
 // Says whether every cell of every window is loaded.
-pub fn Terrain.is_loaded(self) -> Bool { @gaps.is_empty() }
+pub fn Terrain.is_loaded(self) -> Bool { @rings.all(ring => ring.gaps.is_empty()) }
 
 // Returns the height at a point from the finest level that's loaded there, or none if no level is.
 pub fn Terrain.height_at(self, point: Point) -> Sample? {
@@ -197,9 +212,7 @@ pub fn Terrain.patch_at_level(self, ground: Area, level: Level) -> Patch? {
   require level < @levels()
 
   if ground.is_empty() or not @map.encloses(ground) { return none }
-  cells = ground.at_level(level)
-  if not @rings[level].area().encloses(cells) or @gaps.any_in(level, cells) { return none }
-  @rings[level].patch(level, cells)
+  @rings[level].patch(ground.at_level(level))
 }
 
 // Changes the height of the cell that has a point in it, on one level only. Queries see the change

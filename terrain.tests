@@ -237,7 +237,7 @@ test "the strip in the direction of travel is requested before the one at the si
   var eastward = loaded_terrain(), southward = loaded_terrain()
   eastward.drive(2, 1)
   expect strips(eastward.requests())
-    == [(0, box(4, -3, 6, 5)), (1, box(4, -4, 5, 4)), (0, box(-2, 4, 4, 5))]
+    == [(0, box(4, -3, 6, 4)), (1, box(4, -4, 5, 4)), (0, box(-2, 4, 6, 5))]
 
   southward.drive(1, -2)
   expect strips(southward.requests()) == [
@@ -256,7 +256,7 @@ test "after the vehicle turns back, a nearer strip behind it waits for those ahe
   terrain.drive(2, 1)
   terrain.drive(2, 1)
   expect strips(terrain.requests())
-    == [(0, box(-2, -3, -1, 5)), (0, box(-1, 4, 6, 5)), (0, box(4, -3, 6, 4))]
+    == [(0, box(-2, -3, -1, 4)), (0, box(-2, 4, 4, 5)), (0, box(4, -3, 6, 5))]
 }
 
 data Unreadable {}
@@ -272,4 +272,11 @@ test "load_missing carries on from a read that failed or was short" {
   expect terrain.load_missing((_, edit heights) => heights.push(1)) fails :wrong_size(64, 1)
   terrain.load_missing((request, edit heights) => heights.append(heights_for(request)))
   expect terrain.is_loaded() and terrain.height_at(at(1, 2))?.height == ground(0, 1, 2)
+}
+
+test "many moves with no reads between them add up to two strips" {
+  var terrain = Terrain(mine, at(0, 0), 64, 1, lead: 0, slack: 0)
+  terrain.answer_all()
+  for step in 1..=20 { terrain.drive(2 * step, step) }
+  expect strips(terrain.requests()) == [(0, box(32, -12, 72, 32)), (0, box(8, 32, 72, 52))]
 }
