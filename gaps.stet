@@ -1,5 +1,5 @@
 // Keeps track of the cells of one window that aren't loaded, and of who was asked for them.
-import ./area { Area, Level }
+import ./area { Area, Level, Point }
 
 // A strip to read from the height map. `area` is counted in the cells of `level`.
 pub type Request { pub readonly level: Level, pub readonly area: Area, ticket: Int }
@@ -22,8 +22,12 @@ pub fn Gaps.is_empty(self) -> Bool { not @has_unrequested() and @list.is_empty()
 
 fn Gaps.has_unrequested(self) -> Bool { @requested != @window and not @window.is_empty() }
 
+pub inline fn Gaps.is_loaded(self, cell: Point) -> Bool {
+  @requested.has(cell) and not @list.any(gap => gap.area.has(cell))
+}
+
 // Says whether all of an area's cells are in the window and loaded.
-pub fn Gaps.has_loaded(self, cells: Area) -> Bool {
+pub fn Gaps.is_all_loaded(self, cells: Area) -> Bool {
   @requested.encloses(cells) and @list.all(gap => gap.area.within(cells).is_empty())
 }
 

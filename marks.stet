@@ -1,4 +1,4 @@
-// One bit for each slot. lib/bitset can't clear a range, which every move has to do.
+// One bit for each slot. lib/bitset can't clear a range, as a move has to.
 
 pub type Marks { words: List<u64> }
 
@@ -7,10 +7,6 @@ pub fn Marks.new(slots: Size) -> Marks { Marks { words: List.filled(slots.ceil_d
 pub fn Marks.has(self, slot: Size) -> Bool { (@words[slot >> 6] & bit(slot)) != 0 }
 
 pub fn Marks.add(edit self, slot: Size) { @words[slot >> 6] |= bit(slot) }
-
-pub fn Marks.add_range(edit self, start: Size, end: Size) {
-  each_word(start, end, (index, mask) => { @words[index] |= mask })
-}
 
 pub fn Marks.remove_range(edit self, start: Size, end: Size) {
   each_word(start, end, (index, mask) => { @words[index] &= ~mask })

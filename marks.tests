@@ -9,17 +9,13 @@ fn marked(marks: Marks, start: Size, end: Size) -> List<Int> {
   found
 }
 
-test "a range changes just its own slots" {
+test "removing a range clears just its own slots" {
   start = each(edges)
   end = each(edges)
-  var added = Marks(slots), removed = Marks(slots)
-  added.add_range(start, end)
-  removed.add_range(0, slots)
-  removed.remove_range(start, end)
-  for slot in 0..slots {
-    expect added.has(slot) == (start <= slot < end)
-    expect removed.has(slot) != (start <= slot < end)
-  }
+  var marks = Marks(slots)
+  for slot in 0..slots { marks.add(slot) }
+  marks.remove_range(start, end)
+  for slot in 0..slots { expect marks.has(slot) != (start <= slot < end) }
 }
 
 test "the marks in a range are counted, and visited in order" {

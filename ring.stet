@@ -5,14 +5,13 @@ import ./layout { Layout, Side }
 import ./marks { Marks }
 import ./view { Patch }
 
-// A slot is marked as loaded only while it holds the height of the cell that the layout puts there.
-// Other slots keep whatever they last held. Only a loaded slot is ever marked as corrected.
+// A slot is never cleared, so it may only be read while `gaps` says that its cell is loaded. Only
+// such a slot is ever marked as corrected.
 pub type Ring {
   level: Level,
   layout: Layout,
   pub readonly gaps: Gaps,
   heights: List<i32>,
-  loaded: Marks,
   corrected: Marks,
   pub readonly corrected_count: Size,
 }
@@ -24,7 +23,6 @@ pub fn Ring.new(level: Level, side: Side) -> Ring {
     layout: Layout(side, area.nowhere),
     gaps: Gaps(level),
     heights: List.filled(side * side, i32(0)),
-    loaded: Marks(side * side),
     corrected: Marks(side * side),
     corrected_count: 0,
   }
@@ -35,23 +33,17 @@ pub fn Ring.area(self) -> Area { @layout.area }
 pub inline fn Ring.get(self, cell: Point) -> i32? { @heights[try @loaded_slot(cell)] }
 
 inline fn Ring.loaded_slot(self, cell: Point) -> Size? {
-  if not @layout.area.has(cell) { return none }
-  slot = @layout.slot(cell)
-  if @loaded.has(slot) { slot } else { none }
+  if @gaps.is_loaded(cell) { @layout.slot(cell) } else { none }
 }
 
 // Returns views of some cells, if all of them are loaded.
 pub fn Ring.patch(self, cells: Area) -> Patch? {
-  if @gaps.has_loaded(cells) { view.patch(@level, cells, @layout, @heights) } else { none }
+  if @gaps.is_all_loaded(cells) { view.patch(@level, cells, @layout, @heights) } else { none }
 }
 
 // Moves the window, and forgets the cells that leave it. Their corrections have to be saved first.
 pub fn Ring.move_to(edit self, area: Area) {
-  for leaving in @layout.area.without(area) {
-    @layout.each_run(leaving, run => @loaded.remove_range(run.start, run.end))
-    @mark_saved(leaving)
-  }
-
+  for leaving in @layout.area.without(area) { @mark_saved(leaving) }
   @layout = Layout(@layout.side, area)
   @gaps.move_to(area)
 }
@@ -69,7 +61,6 @@ pub fn Ring.load(edit self, request: Request, heights: [i32]) {
   @layout.each_run(waiting, run => {
     from = (run.first.y - source.south) * source.columns() + run.first.x - source.west
     @heights[run.start..run.end].copy_from(heights[from..from + run.end - run.start])
-    @loaded.add_range(run.start, run.end)
   })
 }
 
