@@ -1,7 +1,7 @@
 // One level's window: its heights, and which of them are missing or corrected.
 import ./area { Area, Level, Point }
 import ./gaps { Gaps, Request }
-import ./layout { Layout, Side }
+import ./layout { Layout, Run, Side }
 import ./marks { Marks }
 import ./view { Patch }
 
@@ -59,9 +59,18 @@ pub fn Ring.load(edit self, request: Request, heights: [i32]) {
   source = request.area
   waiting = @gaps.close(request) else return
   @layout.each_run(waiting, run => {
+    prefetch_later_row(@heights, run, @layout.side)
     from = (run.first.y - source.south) * source.columns() + run.first.x - source.west
     @heights[run.start..run.end].copy_from(heights[from..from + run.end - run.start])
   })
+}
+
+// A north-south strip touches a little of every row, which the processor doesn't foresee. It does
+// follow a long row by itself, so the first few cache lines and the last are enough.
+inline fn prefetch_later_row(heights: [i32], run: Run, side: Side) {
+  ahead = 8 * side
+  for slot in run.start..min(run.end, run.start + 64) by 16 { heights.prefetch(slot + ahead) }
+  heights.prefetch(run.end - 1 + ahead)
 }
 
 // Changes a cell's height, or returns false if the cell isn't loaded.
