@@ -17,7 +17,11 @@ pub data Area { west: Coordinate, south: Coordinate, east: Coordinate, north: Co
 pub const nowhere = Area { west: 0, south: 0, east: 0, north: 0 }
 
 // Returns the cell of a level that has this point of level 0 in it.
-pub fn Point.at_level(self, level: Level) -> Point { Point { x: @x >> level, y: @y >> level } }
+pub fn Point.at_level(self, level: Level) -> Point {
+  claim result.x == @x.floor_div(1 << level) and result.y == @y.floor_div(1 << level)
+
+  Point { x: @x >> level, y: @y >> level }
+}
 
 pub fn Area.columns(self) -> Int { @east - @west }
 

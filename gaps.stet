@@ -12,7 +12,14 @@ type Gap { area: Area, ticket: Int? }
 
 // Every cell of `requested` is either loaded or in one gap, and nobody has asked for the rest of
 // the window. So however many moves go by between reads, they add up to at most four new strips.
-pub type Gaps { level: Level, window: Area, requested: Area, list: List<Gap>, last_ticket: Int }
+pub type Gaps {
+  level: Level,
+  pub readonly window: Area,
+  requested: Area,
+  list: List<Gap>,
+  last_ticket: Int,
+}
+  claim @window.encloses(@requested)
 
 pub fn Gaps.new(level: Level) -> Gaps {
   Gaps { level, window: area.nowhere, requested: area.nowhere, list: [], last_ticket: 0 }
@@ -28,10 +35,21 @@ pub inline fn Gaps.is_loaded(self, cell: Point) -> Bool {
 
 // Says whether all of an area's cells are in the window and loaded.
 pub fn Gaps.is_all_loaded(self, cells: Area) -> Bool {
+  claim if result {
+    every cell: Point {
+      if cells.has(cell) { @is_loaded(cell) }
+    }
+  }
+
   @requested.encloses(cells) and @list.all(gap => gap.area.within(cells).is_empty())
 }
 
 pub fn Gaps.move_to(edit self, window: Area) {
+  claim @window == window
+  claim every cell: Point {
+    @is_loaded(cell) == ((old self).is_loaded(cell) and window.has(cell))
+  }
+
   @window = window
   @requested = @requested.within(window)
   for edit gap in @list { gap.area = gap.area.within(window) }
@@ -54,6 +72,8 @@ pub inline fn Gaps.each_offer(self, visit: fn(Area)) {
 
 // Makes a request for a strip that `each_offer` has just visited.
 pub fn Gaps.request(edit self, strip: Area) -> Request {
+  require @window.encloses(strip)
+
   @last_ticket += 1
   if edit @list.first_where(gap => gap.area == strip) is some(gap) {
     gap.ticket = @last_ticket

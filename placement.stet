@@ -6,6 +6,7 @@ import ./layout { Side }
 pub fn window(map: Area, centre: Point, side: Side, level: Level) -> Area {
   require not map.is_empty()
   claim result.columns() <= side and result.rows() <= side
+  claim map.at_level(level).encloses(result)
 
   bounds = map.at_level(level)
   middle = centre.at_level(level)

@@ -15,6 +15,7 @@ pub type Ring {
   corrected: Marks,
   pub readonly corrected_count: Size,
 }
+  claim @heights.size == @layout.side * @layout.side and @gaps.window == @layout.area
 
 // The window starts out empty.
 pub fn Ring.new(level: Level, side: Side) -> Ring {
@@ -43,6 +44,13 @@ pub fn Ring.patch(self, cells: Area) -> Patch? {
 
 // Moves the window, and forgets the cells that leave it. Their corrections have to be saved first.
 pub fn Ring.move_to(edit self, area: Area) {
+  claim @heights == old @heights
+
+  // A cell that stays keeps its height, and one that's new to the window has none.
+  claim every cell: Point {
+    @get(cell) == if area.has(cell) { (old self).get(cell) } else { none }
+  }
+
   for leaving in @layout.area.without(area) { @mark_saved(leaving) }
   @layout = Layout(@layout.side, area)
   @gaps.move_to(area)
@@ -75,6 +83,11 @@ inline fn prefetch_later_row(heights: [i32], run: Run, side: Side) {
 
 // Changes a cell's height, or returns false if the cell isn't loaded.
 pub fn Ring.correct(edit self, cell: Point, height: i32) -> Bool {
+  claim result == ((old self).get(cell) is not none)
+  claim every other: Point {
+    @get(other) == if result and other == cell { some(height) } else { (old self).get(other) }
+  }
+
   slot = @loaded_slot(cell) else return false
   @heights[slot] = height
   if not @corrected.has(slot) { @corrected_count += 1 }

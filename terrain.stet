@@ -188,6 +188,16 @@ pub fn Terrain.is_loaded(self) -> Bool { @rings.all(ring => ring.gaps.is_empty()
 
 // Returns the height at a point from the finest level that's loaded there, or none if no level is.
 pub fn Terrain.height_at(self, point: Point) -> Sample? {
+  claim if result is some(sample) {
+    @map.has(point)
+      and sample.level < @levels()
+      and @loaded_at(point, sample.level) == sample.height
+  }
+
+  claim every level in 0..(result?.level else @levels()) {
+    not @map.has(point) or @loaded_at(point, level) is none
+  }
+
   // A coarse cell can reach over the map's edge.
   if not @map.has(point) { return none }
   for level, ring in @rings {
@@ -195,6 +205,10 @@ pub fn Terrain.height_at(self, point: Point) -> Sample? {
   }
 
   none
+}
+
+spec fn Terrain.loaded_at(self, point: Point, level: Level) -> i32? {
+  @rings[level].get(point.at_level(level))
 }
 
 // Returns the cells that cover an area, from the finest level that has all of them loaded. It's
