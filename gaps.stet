@@ -72,7 +72,11 @@ pub inline fn Gaps.each_offer(self, visit: fn(Area)) {
 
 // Makes a request for a strip that `each_offer` has just visited.
 pub fn Gaps.request(edit self, strip: Area) -> Request {
-  require @window.encloses(strip)
+  require @list.any(gap => gap.area == strip)
+    or strip == @window and @requested.is_empty()
+    or @window.borders(@requested).has(strip)
+
+  claim every cell: Point { @is_loaded(cell) == (old self).is_loaded(cell) }
 
   @last_ticket += 1
   if edit @list.first_where(gap => gap.area == strip) is some(gap) {
@@ -86,10 +90,25 @@ pub fn Gaps.request(edit self, strip: Area) -> Request {
 }
 
 // Removes the gap that a request was for and returns it, unless none of it is still waiting.
-pub fn Gaps.close(edit self, request: Request) -> Area? { @list.remove(try @find(request)).area }
+pub fn Gaps.close(edit self, request: Request) -> Area? {
+  claim if result is some(area) { request.area.encloses(area) } else { identical(self, old self) }
+  claim if result is some(area) {
+    every cell: Point {
+      if area.has(cell) {
+        not (old self).is_loaded(cell)
+      } else {
+        @is_loaded(cell) == (old self).is_loaded(cell)
+      }
+    }
+  }
+
+  @list.remove(try @find(request)).area
+}
 
 // Gives up on a request, so that what's left of its gap is offered again.
 pub fn Gaps.reopen(edit self, request: Request) {
+  claim every cell: Point { @is_loaded(cell) == (old self).is_loaded(cell) }
+
   if @find(request) is some(index) { @list[index].ticket = none }
 }
 

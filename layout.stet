@@ -34,6 +34,9 @@ fn offset(position: Int, wrap: Int, side: Side) -> Int {
   position - wrap + if position < wrap { side } else { 0 }
 }
 
+// Says whether each of an area's rows is in one run of slots.
+pub fn Layout.is_unbroken(self, area: Area) -> Bool { not (area.west < @wrap_x < area.east) }
+
 // Cuts an area where the array wraps, into its south-west, south-east, north-west and north-east
 // pieces. Each is a plain rectangle in the array, or is empty.
 pub fn Layout.pieces(self, area: Area) -> [Area; 4] {
@@ -42,7 +45,7 @@ pub fn Layout.pieces(self, area: Area) -> [Area; 4] {
     result.count(piece => piece.has(cell)) == Int(area.has(cell))
   }
 
-  claim every piece in result { area.encloses(piece) }
+  claim every piece in result { area.encloses(piece) and @is_unbroken(piece) }
 
   x = @wrap_x.clamp(area.west, area.east)
   y = @wrap_y.clamp(area.south, area.north)

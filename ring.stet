@@ -1,7 +1,7 @@
 // One level's window: its heights, and which of them are missing or corrected.
 import ./area { Area, Level, Point }
 import ./gaps { Gaps, Request }
-import ./layout { Layout, Run, Side }
+import ./layout { Layout, Side }
 import ./marks { Marks }
 import ./view { Patch }
 
@@ -56,7 +56,10 @@ pub fn Ring.move_to(edit self, area: Area) {
   @gaps.move_to(area)
 }
 
-pub fn Ring.request(edit self, strip: Area) -> Request { @gaps.request(strip) }
+pub fn Ring.request(edit self, strip: Area) -> Request {
+  // allow(slow-guard): it looks once through the requests that are out, as choosing the strip did.
+  @gaps.request(strip)
+}
 
 pub fn Ring.retry(edit self, request: Request) { @gaps.reopen(request) }
 
@@ -64,21 +67,66 @@ pub fn Ring.retry(edit self, request: Request) { @gaps.reopen(request) }
 pub fn Ring.load(edit self, request: Request, heights: [i32]) {
   require heights.size == request.area.cell_count()
 
-  source = request.area
+  // An answer never changes a loaded height, and each one that it adds goes to its own cell.
+  claim every cell: Point {
+    @get(cell) == (old self).get(cell)
+      or (old self).get(cell) is none
+        and request.area.has(cell)
+        and @get(cell) == height_of(cell, request.area, heights)
+  }
+
   waiting = @gaps.close(request) else return
-  @layout.each_run(waiting, run => {
-    prefetch_later_row(@heights, run, @layout.side)
-    from = (run.first.y - source.south) * source.columns() + run.first.x - source.west
-    @heights[run.start..run.end].copy_from(heights[from..from + run.end - run.start])
-  })
+  for piece in @layout.pieces(waiting) {
+    store(edit @heights, @layout, piece, request.area, heights)
+  }
+}
+
+// An area's heights come a row at a time, starting in the south-west.
+spec fn height_of(cell: Point, area: Area, heights: [i32]) -> i32 {
+  heights[(cell.y - area.south) * (area.east - area.west) + cell.x - area.west]
+}
+
+// Copies a piece that doesn't wrap, out of the heights of a source area.
+fn store(edit slots: [i32], layout: Layout, piece: Area, source: Area, heights: [i32]) {
+  require slots.size == layout.side * layout.side, heights.size == source.cell_count()
+  require layout.area.encloses(piece), source.encloses(piece), layout.is_unbroken(piece)
+  claim every cell: Point {
+    if layout.area.has(cell) {
+      slots[layout.slot(cell)]
+        == if piece.has(cell) {
+          height_of(cell, source, heights)
+        } else {
+          (old slots)[layout.slot(cell)]
+        }
+    }
+  }
+
+  if piece.is_empty() { return }
+  for y in piece.south..piece.north {
+    invariant every cell: Point {
+      if layout.area.has(cell) {
+        slots[layout.slot(cell)]
+          == if piece.has(cell) and cell.y < y {
+            height_of(cell, source, heights)
+          } else {
+            (old slots)[layout.slot(cell)]
+          }
+      }
+    }
+
+    start = layout.slot(Point { x: piece.west, y })
+    from = (y - source.south) * source.columns() + piece.west - source.west
+    prefetch_later_row(slots, start, start + piece.columns(), layout.side)
+    slots[start..start + piece.columns()].copy_from(heights[from..from + piece.columns()])
+  }
 }
 
 // A north-south strip touches a little of every row, which the processor doesn't foresee. It does
 // follow a long row by itself, so the first few cache lines and the last are enough.
-inline fn prefetch_later_row(heights: [i32], run: Run, side: Side) {
+inline fn prefetch_later_row(heights: [i32], start: Size, end: Size, side: Side) {
   ahead = 8 * side
-  for slot in run.start..min(run.end, run.start + 64) by 16 { heights.prefetch(slot + ahead) }
-  heights.prefetch(run.end - 1 + ahead)
+  for slot in start..min(end, start + 64) by 16 { heights.prefetch(slot + ahead) }
+  heights.prefetch(end - 1 + ahead)
 }
 
 // Changes a cell's height, or returns false if the cell isn't loaded.
