@@ -34,8 +34,10 @@ fn offset(position: Int, wrap: Int, side: Side) -> Int {
   position - wrap + if position < wrap { side } else { 0 }
 }
 
-// Says whether each of an area's rows is in one run of slots.
-pub fn Layout.is_unbroken(self, area: Area) -> Bool { not (area.west < @wrap_x < area.east) }
+// Says whether an area is a plain rectangle in the array.
+pub fn Layout.is_unbroken(self, area: Area) -> Bool {
+  not (area.west < @wrap_x < area.east) and not (area.south < @wrap_y < area.north)
+}
 
 // Cuts an area where the array wraps, into its south-west, south-east, north-west and north-east
 // pieces. Each is a plain rectangle in the array, or is empty.

@@ -8,6 +8,7 @@ pub type View { pub readonly area: Area, stride: Size, heights: [i32] }
 // Returns the heights along y, from the view's west edge to its east edge.
 pub fn View.row(self, y: Int) -> [i32] {
   require @area.south <= y < @area.north
+  claim result.size == @area.columns()
 
   start = (y - @area.south) * @stride
   @heights[start..start + @area.columns()]
@@ -27,11 +28,25 @@ pub fn patch(level: Level, area: Area, layout: Layout, heights: [i32]) -> Patch 
   var found = [View { area, stride: 0, heights: heights[..0] }; 4], count = 0
   for piece in layout.pieces(area) {
     if piece.is_empty() { continue }
-    start = layout.slot(Point { x: piece.west, y: piece.south })
-    end = start + (piece.rows() - 1) * layout.side + piece.columns()
-    found[count] = View { area: piece, stride: layout.side, heights: heights[start..end] }
+    found[count] = view_of(piece, layout, heights)
     count += 1
   }
 
   Patch { level, area, found, count }
+}
+
+fn view_of(piece: Area, layout: Layout, heights: [i32]) -> View {
+  from heights
+  require layout.area.encloses(piece), layout.is_unbroken(piece), not piece.is_empty()
+  require heights.size == layout.side * layout.side
+  claim result.area == piece
+  claim every cell: Point {
+    if piece.has(cell) {
+      result.row(cell.y)[cell.x - piece.west] == heights[layout.slot(cell)]
+    }
+  }
+
+  start = layout.slot(Point { x: piece.west, y: piece.south })
+  end = start + (piece.rows() - 1) * layout.side + piece.columns()
+  View { area: piece, stride: layout.side, heights: heights[start..end] }
 }
