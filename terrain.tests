@@ -280,3 +280,23 @@ test "many moves with no reads between them add up to two strips" {
   for step in 1..=20 { terrain.drive(2 * step, step) }
   expect strips(terrain.requests()) == [(0, box(32, -12, 72, 32)), (0, box(8, 32, 72, 52))]
 }
+
+test "the most levels work at the furthest corners of the largest map" {
+  far = area.max_coordinate
+  var terrain = Terrain(box(-far, -far, far, far), at(far, far), 8, 32)
+  for corner in [at(-far, -far), at(far - 1, -far), at(-far, far - 1), at(far - 1, far - 1)] {
+    terrain.drive(corner.x, corner.y)
+    terrain.load_missing((request, edit heights) => {
+      heights.grow_by(request.area.cell_count(), i32(request.level))
+    })
+
+    expect terrain.height_at(corner) == Sample { height: 0, level: 0 }
+    inland = at(corner.x - corner.x.sign() * (3 << 31), corner.y)
+    expect terrain.height_at(inland) == Sample { height: 31, level: 31 }
+    expect terrain.patch(terrain.map) is none
+  }
+}
+
+test "a wrong size is explained" {
+  expect "{Problem.wrong_size(64, 3)}" == "the strip has 64 cells, but got 3 heights"
+}
