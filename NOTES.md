@@ -19,3 +19,16 @@
    never shifted.
 6. The vehicle is inside every window, and each window is inside the next coarser one.
 7. The views of an area, at most four, show each of its cells once and show no others.
+
+## Other rules
+- For the order of requests, the direction of travel is that of the last move that went anywhere.
+  Ahead and behind each take in 45° to either side. Within a direction the nearest strip goes first,
+  and then the coarsest.
+- Moves with no request between them add up, to at most four new strips for each level.
+- The vehicle may leave the map. The windows are cut off at its edge, and may be empty.
+- A point off the map has no height, even where a coarse cell reaches over the edge. An area that's
+  empty or partly off the map has no patch.
+- `lead` and `slack` have to add up to less than half of the side, and the map can't be empty.
+- An answer of the wrong size is refused, and its request stays open.
+- `save` is called at most once for a move or a flush, and never with an empty list.
+- A correction is handed back even if it set the height that the cell already had.

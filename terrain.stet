@@ -188,6 +188,7 @@ pub fn Terrain.is_loaded(self) -> Bool { @rings.all(ring => ring.gaps.is_empty()
 
 // Returns the height at a point from the finest level that's loaded there, or none if no level is.
 pub fn Terrain.height_at(self, point: Point) -> Sample? {
+  claim never allocates
   claim if result is some(sample) {
     @map.has(point)
       and sample.level < @levels()
@@ -214,6 +215,8 @@ spec fn Terrain.loaded_at(self, point: Point, level: Level) -> i32? {
 // Returns the cells that cover an area, from the finest level that has all of them loaded. It's
 // none if no level does, or if the area is empty or reaches off the map.
 pub fn Terrain.patch(self, ground: Area) -> Patch? {
+  claim never allocates
+
   for level in 0..@rings.size {
     if @patch_at_level(ground, level) is some(patch) { return patch }
   }
