@@ -72,8 +72,8 @@ demo/main.stet drives across a pit, draws the levels and reads an area through i
 ## Memory and speed
 
 The windows take 4⅛ bytes a cell, allocated at the start. A read needs a buffer for its strip, which
-at first is a whole window, and a save needs a list of its corrections. Queries
-look through their level's unanswered requests, so don't keep hundreds of those out.
+at first is a whole window, and a save needs a list of its corrections. Queries look through their
+level's unanswered requests, so don't keep hundreds of those out.
 
 bench/main.stet gave these times on a shared x86-64 server, with eight levels of 1024 by 1024 (33 MiB).
 They vary by up to a factor of two between runs.
