@@ -37,6 +37,12 @@ fn Terrain.drive(edit self, x: Coordinate, y: Coordinate) -> ignorable List<Corr
   saved
 }
 
+fn Terrain.flushed(edit self) -> List<Correction> {
+  var saved = List<Correction>()
+  @flush(corrections => saved.extend(corrections))
+  saved
+}
+
 // Three windows of 8 by 8 cells, centred on the vehicle at 0, 0.
 fn empty_terrain(map: Area = mine) -> Terrain { Terrain(map, at(0, 0), 8, 3, lead: 0, slack: 0) }
 
@@ -148,7 +154,31 @@ test "a jump hands back the corrections of every level" {
   ]
 }
 
+test "a move and a flush each hand back the corrections of all 32 levels" {
+  var terrain = Terrain(mine, at(0, 0), 2, 32)
+  terrain.answer_all()
+  for level in 0..32 { terrain.correct(at(0, 0), i32(level), level) }
+  saved = if each(true, false) { terrain.drive(area.max_coordinate, 0) } else { terrain.flushed() }
+  expect saved == List.filled_by(32, i => Correction { cell: at(0, 0), height: i32(i), level: i })
+  expect terrain.unsaved() == 0
+}
+
+test "a correction is handed back even if the cell already had that height" {
+  var terrain = loaded_terrain()
+  height = ground(0, 1, 2)
+  terrain.correct(at(1, 2), height)
+  expect terrain.unsaved() == 1
+  expect terrain.drive(50, 0) == [Correction { cell: at(1, 2), height, level: 0 }]
+}
+
 data DiskFull {}
+
+test "save isn't called when there's nothing to hand back" {
+  var terrain = loaded_terrain()
+  expect terrain.flush(_ => fail DiskFull {}) succeeds
+  terrain.correct(at(0, 0), 5)
+  expect terrain.move_to(at(1, 0), _ => fail DiskFull {}) succeeds
+}
 
 test "if saving fails, nothing moves and the correction is handed back again" {
   var terrain = loaded_terrain()
@@ -227,6 +257,14 @@ test "by default, the window reaches further ahead than behind" {
   expect terrain.position() == at(200, 0)
 }
 
+test "by default, the slack is a thirty-second of the side" {
+  var terrain = Terrain(mine, at(0, 0), 256, 1, lead: 0)
+  terrain.drive(8, -8)
+  expect terrain.window(0) == box(-128, -128, 128, 128)
+  terrain.drive(9, -9)
+  expect terrain.window(0) == box(9 - 128, -9 - 128, 9 + 128, -9 + 128)
+}
+
 test "settings that could leave the vehicle outside its window are refused" {
   expect Terrain(mine, at(0, 0), 8, 1, lead: 3, slack: 1) fails :too_far_off_centre
   expect Terrain(mine, at(0, 0), 9, 1, lead: 3, slack: 1) succeeds
@@ -257,6 +295,23 @@ test "after the vehicle turns back, a nearer strip behind it waits for those ahe
   terrain.drive(2, 1)
   expect strips(terrain.requests())
     == [(0, box(-2, -3, -1, 4)), (0, box(-2, 4, 4, 5)), (0, box(4, -3, 6, 5))]
+}
+
+test "a strip under the vehicle that's given up is requested again before new ones" {
+  var terrain = empty_terrain()
+  finest = terrain.requests()[2]
+  terrain.drive(1, 0)
+  terrain.retry(finest)
+  expect strips(terrain.requests()) == [(0, box(-3, -4, 4, 4)), (0, box(4, -4, 5, 4))]
+}
+
+test "a strip behind the vehicle that's given up waits for new ones ahead" {
+  var terrain = loaded_terrain()
+  terrain.drive(1, 0)
+  eastern = terrain.requests()[0]
+  terrain.drive(1, 1)
+  terrain.retry(eastern)
+  expect strips(terrain.requests()) == [(0, box(-3, 4, 5, 5)), (0, box(4, -3, 5, 4))]
 }
 
 data Unreadable {}

@@ -90,21 +90,28 @@ fn World.follow_windows(edit self, handed_back: [Correction]) {
 
 data DiskFull {}
 
-fn World.drive(edit self, to: Point, is_disk_full: Bool) {
-  var handed_back = List<Correction>()
-  _ = @terrain.move_to(to, corrections => {
-    if is_disk_full { fail DiskFull {} }
-    handed_back.extend(corrections)
-  }) catch _ {}
+// Takes the calls of `save` for one move or flush.
+type Saver { is_disk_full: Bool, has_failed: Bool = false, saved: List<Correction> = [] }
 
-  expect is_disk_full or @terrain.position() == to
-  @follow_windows(handed_back)
+fn Saver.save(edit self, corrections: [Correction]) {
+  expect not corrections.is_empty() and @saved.is_empty() and not @has_failed
+  @has_failed = @is_disk_full
+  if @has_failed { fail DiskFull {} }
+  @saved.extend(corrections)
 }
 
-fn World.flush(edit self) {
-  var handed_back = List<Correction>()
-  @terrain.flush(corrections => handed_back.extend(corrections))
-  @save(@cells.keys(), handed_back)
+fn World.drive(edit self, to: Point, is_disk_full: Bool) {
+  var saver = Saver { is_disk_full }
+  start = @terrain.position()
+  _ = @terrain.move_to(to, corrections => saver.save(corrections)) catch _ {}
+  expect @terrain.position() == if saver.has_failed { start } else { to }
+  @follow_windows(saver.saved)
+}
+
+fn World.flush(edit self, is_disk_full: Bool = false) {
+  var saver = Saver { is_disk_full }
+  _ = @terrain.flush(corrections => saver.save(corrections)) catch _ {}
+  if not saver.has_failed { @save(@cells.keys(), saver.saved) }
 }
 
 // Returns false if there was nothing to request.
@@ -209,7 +216,8 @@ type Step =
   | answer(Int, Bool)
   | catch_up
   | correct(Int, Int, Int)
-  | flush
+  | confirm(Int, Int, Int)  // Corrects a cell to the height that it has.
+  | flush(Bool)
 
 fn World.near(self, east: Int, north: Int) -> Point {
   Point { x: @terrain.position().x + east, y: @terrain.position().y + north }
@@ -222,7 +230,11 @@ fn World.take_step(edit self, step: Step, number: Int) {
     :answer(age, is_read) => @answer(@answers.size - 1 - age, is_read)
     :catch_up => @catch_up()
     :correct(east, north, level) => @correct(@near(east, north), level, i32(10_000_000 + number))
-    :flush => @flush()
+    :confirm(east, north, level) => {
+      point = @near(east, north)
+      @correct(point, level, @height(cell_under(point, level)) else 0)
+    }
+    :flush(is_disk_full) => @flush(is_disk_full)
   }
 
   expect @terrain.unsaved() == @cells.count((_, state) => state is :corrected(_))
@@ -235,14 +247,15 @@ fn World.random_step(self, edit rng: random.Rng) -> Step {
   side = @terrain.side
   level = rng.below(@terrain.levels())
   home = @terrain.position()
-  match rng.below(24) {
+  match rng.below(26) {
     0..=4 => :drive(spread(edit rng, 2), spread(edit rng, 2), rng.below(5) == 0)
     5 => :drive(spread(edit rng, side + 1), spread(edit rng, side + 1), rng.below(5) == 0)
     6 => :drive(spread(edit rng, 3) - home.x, favorite_row(edit rng) - home.y, false)
     7..=11 => :request
     12..=15 => :answer(rng.below(8), rng.below(5) != 0)
     16 => :catch_up
-    17 => :flush
+    17 => :flush(rng.below(5) == 0)
+    18 | 19 => :confirm(spread(edit rng, 1 << level), spread(edit rng, 1 << level), level)
     else =>
       :correct(spread(edit rng, side << level >> 1), spread(edit rng, side << level >> 1), level)
   }
@@ -277,7 +290,7 @@ fn World.wander(edit self, seed: Int, steps: Int) {
 }
 
 type SmallSide = Int where 1 <= it <= 10
-type FewLevels = Int where 1 <= it <= 4
+type FewLevels = Int where 1 <= it <= 8
 
 test "small windows agree with the model" (side: SmallSide, levels: FewLevels, seed: u32) {
   room = (side - 1) / 2
