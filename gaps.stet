@@ -4,7 +4,7 @@ import ./area { Area, Level, Point }
 // A strip to read from the height map. `area` is counted in the cells of `level`.
 pub type Request { pub readonly level: Level, pub readonly area: Area, ticket: Int }
 
-// A strip that was requested and hasn't arrived. It loses its ticket if the request is given up.
+// A strip that hasn't arrived. It has no ticket until it's requested, or if that was given up.
 //
 // It shrinks as its cells leave the window, and never grows. So an answer can only fill cells that
 // have been waiting since it was asked for, and none of those can have been corrected since.
@@ -68,6 +68,21 @@ pub inline fn Gaps.each_offer(self, visit: fn(Area)) {
   for strip in @window.borders(@requested) {
     if not strip.is_empty() { visit(strip) }
   }
+}
+
+// Makes sure that a cell that needs a request is in one of the offers. If it's in a corner, the
+// western or eastern edge becomes a gap, and then the southern or northern strip has the corner.
+pub fn Gaps.put_on_offer(edit self, cell: Point) {
+  claim @window == old @window
+  claim every other: Point { @is_loaded(other) == (old self).is_loaded(other) }
+
+  if @requested.south <= cell.y < @requested.north { return }
+  if @requested.west <= cell.x < @requested.east { return }
+  if @requested.is_empty() or not @window.has(cell) { return }
+  [western, eastern, _, _] = @window.borders(@requested)
+  edge = if cell.x < @requested.west { western } else { eastern }
+  @list.push(Gap { area: edge, ticket: none })
+  @requested = @requested.joined(edge)
 }
 
 // Makes a request for a strip that `each_offer` has just visited.

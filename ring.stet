@@ -56,6 +56,8 @@ pub fn Ring.move_to(edit self, area: Area) {
   @gaps.move_to(area)
 }
 
+pub fn Ring.put_on_offer(edit self, cell: Point) { @gaps.put_on_offer(cell) }
+
 pub fn Ring.request(edit self, strip: Area) -> Request {
   // allow(slow-guard): it looks once through the requests that are out, as choosing the strip did.
   @gaps.request(strip)

@@ -135,7 +135,8 @@ fn Terrain.place_windows(edit self, centre: Point) {
 // of moves.
 pub fn Terrain.next_request(edit self) -> Request? {
   var best: Offer? = none
-  for level, ring in @rings {
+  for level, edit ring in @rings {
+    ring.put_on_offer(@course.position.at_level(level))
     ring.gaps.each_offer(strip => {
       priority = @course.priority(level, strip)
       if best is some(offer) and offer.priority <= priority { return }

@@ -297,6 +297,17 @@ test "after the vehicle turns back, a nearer strip behind it waits for those ahe
     == [(0, box(-2, -3, -1, 4)), (0, box(-2, 4, 4, 5)), (0, box(4, -3, 6, 5))]
 }
 
+test "the ground under the vehicle is requested first, even in a corner of the new ground" {
+  var terrain = loaded_terrain()
+  (x, y) = (each(-6, 5), each(-6, 5))
+  terrain.drive(x, y)
+  first = try terrain.next_request()
+  expect first.level == 0 and first.area.has(at(x, y))
+  terrain.answer(first)
+  terrain.answer_all()
+  expect terrain.is_loaded()
+}
+
 test "a strip under the vehicle that's given up is requested again before new ones" {
   var terrain = empty_terrain()
   finest = terrain.requests()[2]

@@ -114,6 +114,10 @@ fn World.flush(edit self, is_disk_full: Bool = false) {
   if not saver.has_failed { @save(@cells.keys(), saver.saved) }
 }
 
+fn World.is_missing_underfoot(self, cell: Cell) -> Bool {
+  cell == cell_under(@terrain.position(), cell.level) and @cells.get(cell) is some(:missing)
+}
+
 // Returns false if there was nothing to request.
 fn World.request(edit self) -> ignorable Bool {
   request = @terrain.next_request() else {
@@ -123,6 +127,10 @@ fn World.request(edit self) -> ignorable Bool {
 
   cells = cells_of(request.area, request.level)
   expect not cells.is_empty()
+  if @cells.keys().any(cell => @is_missing_underfoot(cell)) {
+    expect cells.any(cell => @is_missing_underfoot(cell))
+  }
+
   for cell in cells {
     expect @cells.get(cell) is some(:missing)
     @cells[cell] = :asked(@answers.size)
