@@ -64,8 +64,13 @@ demo/main.stet drives across a pit, draws the levels and reads an area through i
   south to north, and each row from west to east.
 - **Direction of travel.** The windows' centre runs up to `lead` cells ahead of the vehicle (a quarter
   of the side by default). It only moves when it's more than `slack` cells out of place (a
-  thirty-second), so a wavering position loads nothing. Strips under the vehicle are requested first,
-  and then those ahead of it, beside it and behind it.
+  thirty-second). Strips under the vehicle are requested first, and then those ahead of it, beside it
+  and behind it.
+- **Wavering.** Make `slack` at least twice as wide as a parked vehicle's position wavers, since each
+  step also swings the lead. Within `slack / 2` cells of the start, wavering loads nothing. After a
+  drive, wavering over up to `slack / 2` cells, and no more than `lead`, may move the windows at first,
+  but loads nothing more once it has crossed its range and come back. One cell more can make requests
+  at every step: with the default slack for a side of 256, the limit is 4 cells.
 - **Your part.** Once `save` returns, a new read of those cells has to give the corrected heights.
   End each request with `load` or `retry`, on the Terrain that made it.
 

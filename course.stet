@@ -1,4 +1,7 @@
 // Follows the vehicle, and keeps the point that the windows are centred on ahead of it.
+
+part wavering
+
 import ./area { Area, Coordinate, Level, Point }
 
 // A distance within a window, in cells of level 0.
@@ -17,6 +20,7 @@ pub type Course {
 }
   claim (@centre.x - @position.x).abs() <= @lead + @slack
   claim (@centre.y - @position.y).abs() <= @lead + @slack
+  claim @offset.0.abs() <= @lead * parts_per_cell and @offset.1.abs() <= @lead * parts_per_cell
 
 pub fn Course.new(start: Point, lead: Reach, slack: Reach) -> Course {
   Course { lead, slack, position: start, centre: start, offset: (0, 0), heading: (0, 0) }
@@ -25,6 +29,8 @@ pub fn Course.new(start: Point, lead: Reach, slack: Reach) -> Course {
 // Each step is added to the offset, which is then cut back to `lead`. So it swings round over the
 // distance of a turn, and one step backward doesn't throw the windows to the other side.
 pub fn Course.moved_to(self, position: Point) -> Course {
+  claim result.position == position and result.lead == @lead and result.slack == @slack
+
   if position == @position { return self }
   heading = (position.x - @position.x, position.y - @position.y)
   offset = shortened(
@@ -69,14 +75,18 @@ fn Course.bearing(self, east: Int, north: Int) -> Bearing {
 // Scales a vector down until neither part is beyond the limit.
 fn shortened(x: Int, y: Int, limit: Size) -> (Int, Int) {
   claim result.0.abs() <= limit and result.1.abs() <= limit
+  claim is_between(result.0, 0, x) and is_between(result.1, 0, y)
 
   longest = max(x.abs(), y.abs())
   if longest <= limit { return (x, y) }
   (Int(i128(x) * limit / longest), Int(i128(y) * limit / longest))
 }
 
-// Stays put until the target is more than `slack` away. A wavering position then loads nothing, and
-// strips are thick enough to be worth a read.
+spec fn is_between(n: Int, a: Int, b: Int) -> Bool { min(a, b) <= n <= max(a, b) }
+
+// Stays put until the target is more than `slack` away, so that strips are thick enough to be worth
+// a read. A step moves the target twice, by the position and by the offset, so the slack only
+// absorbs a wavering of half its size.
 fn follow(current: Coordinate, target: Int, slack: Reach) -> Coordinate {
   if (target - current).abs() <= slack { return current }
 

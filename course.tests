@@ -36,6 +36,32 @@ test "a wavering position leaves the centre alone" {
   }
 }
 
+// Counts the centre's moves along x in 40 trips east and back, after the first trip.
+fn later_moves(take course: Course, width: Int) -> Int {
+  var moves = 0
+  for trip in 0..=40 {
+    for step in [width, -width] {
+      before = course.centre.x
+      drive(edit course, 1, step, 0)
+      if trip >= 1 and course.centre.x != before { moves += 1 }
+    }
+  }
+
+  moves
+}
+
+test "wavering along an axis is sure to settle just when it and its offset fit in the slack" {
+  (lead, slack, width) = (each(0..7), each(0..10), each(1..12))
+  var most = 0
+  for (steps, east, north) in [(0, 0, 0), (3, -1, 0), (40, 1, 0), (40, -1, 1), (1, -500, 0)] {
+    var course = Course(origin, lead, slack)
+    drive(edit course, steps, east, north)
+    most = max(most, later_moves(course, width))
+  }
+
+  expect most == if width + min(width, 2 * lead) <= slack { 0 } else { 80 }
+}
+
 test "on a slanting road, the centre never goes back over ground that it has left" {
   var course = Course(origin, 16, 2)
   for step in 0..600 {

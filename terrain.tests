@@ -265,6 +265,23 @@ test "by default, the slack is a thirty-second of the side" {
   expect terrain.window(0) == box(9 - 128, -9 - 128, 9 + 128, -9 + 128)
 }
 
+// Counts the requests that 50 trips from x = 3000 and back make.
+fn requests_for_wavering(width: Int) -> Int {
+  var terrain = Terrain(box(0, 0, 80_000, 50_000), at(3000, 3000), 256, 5, lead: 64, slack: 8)
+  _ = terrain.requests()
+  var count = 0
+  for step in 1..=100 {
+    terrain.drive(3000 + step % 2 * width, 3000)
+    count += terrain.requests().size
+  }
+
+  count
+}
+
+test "a parked vehicle that wavers by half of the slack requests nothing, but one cell more does" {
+  expect requests_for_wavering(4) == 0 and requests_for_wavering(5) == 500
+}
+
 test "settings that could leave the vehicle outside its window are refused" {
   expect Terrain(mine, at(0, 0), 8, 1, lead: 3, slack: 1) fails :too_far_off_centre
   expect Terrain(mine, at(0, 0), 9, 1, lead: 3, slack: 1) succeeds
