@@ -7,6 +7,12 @@ pub fn window(map: Area, centre: Point, side: Side, level: Level) -> Area {
   require not map.is_empty()
   claim result.columns() <= side and result.rows() <= side
   claim map.at_level(level).encloses(result)
+  claim every cell: Point {
+    result.has(cell)
+      == (map.at_level(level).has(cell)
+        and 0 <= cell.x - centre.at_level(level).x + side / 2 < side
+        and 0 <= cell.y - centre.at_level(level).y + side / 2 < side)
+  }
 
   bounds = map.at_level(level)
   middle = centre.at_level(level)

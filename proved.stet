@@ -18,6 +18,20 @@ pub proof fn vehicle_is_inside(map: Area, course: Course, side: Side) {
   claim window(map, course.centre, side, 0).has(course.position)
 }
 
+// Those two hold of every Terrain's own windows, whatever has been done to it.
+pub proof fn vehicle_is_in_every_window(ground: Terrain) {
+  require ground.map.has(ground.position())
+  claim every level in 0..ground.levels() {
+    ground.window(level).has(ground.position().at_level(level))
+  }
+}
+
+pub proof fn each_window_is_in_the_next(ground: Terrain, level: Level, point: Point) {
+  require ground.map.has(point), level + 1 < ground.levels()
+  require ground.window(level).has(point.at_level(level))
+  claim ground.window(level + 1).has(point.at_level(level + 1))
+}
+
 pub data SaveFailed {}
 
 // A generic function is only proved for the closures that it's given, so these give it one that can

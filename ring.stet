@@ -8,14 +8,16 @@ import ./view { Patch }
 // A slot is never cleared, so it may only be read while `gaps` says that its cell is loaded. Only
 // such a slot is ever marked as corrected.
 pub type Ring {
-  level: Level,
-  layout: Layout,
+  pub readonly level: Level,
+  pub readonly layout: Layout,
   pub readonly gaps: Gaps,
   heights: List<i32>,
   corrected: Marks,
   pub readonly corrected_count: Size,
 }
   claim @heights.size == @layout.side * @layout.side and @gaps.window == @layout.area
+  claim every method { @level == old @level and @layout.side == old @layout.side }
+  claim every method except [move_to] { @layout == old @layout }
 
 // The window starts out empty.
 pub fn Ring.new(level: Level, side: Side) -> Ring {
@@ -44,7 +46,7 @@ pub fn Ring.patch(self, cells: Area) -> Patch? {
 
 // Moves the window, and forgets the cells that leave it. Their corrections have to be saved first.
 pub fn Ring.move_to(edit self, area: Area) {
-  claim @heights == old @heights
+  claim @heights == old @heights and @area() == area
 
   // A cell that stays keeps its height, and one that's new to the window has none.
   claim every cell: Point {
@@ -54,6 +56,10 @@ pub fn Ring.move_to(edit self, area: Area) {
   for leaving in @layout.area.without(area) { @mark_saved(leaving) }
   @layout = Layout(@layout.side, area)
   @gaps.move_to(area)
+}
+
+pub spec fn Ring.is_moved(self, before: Ring, area: Area) -> Bool {
+  @level == before.level and @layout.side == before.layout.side and @area() == area
 }
 
 pub fn Ring.put_on_offer(edit self, cell: Point) { @gaps.put_on_offer(cell) }

@@ -51,6 +51,12 @@ pub type Terrain {
   course: Course,
   rings: List<Ring>,
 } where not map.is_empty() and 1 <= rings.size <= 32
+  claim 2 * (@course.lead + @course.slack) < @side
+  claim every level, ring in @rings {
+    ring.level == level
+      and ring.layout.side == @side
+      and ring.area() == placement.window(@map, @course.centre, @side, level)
+  }
 
 // Makes `levels` windows of `side` by `side` cells, with nothing loaded. `map` is the ground that
 // there are heights for, and nothing outside it is ever requested.
@@ -68,15 +74,9 @@ pub fn Terrain.new(
   if map.is_empty() { fail :empty_map }
   start_course = Course(start, lead else (side / 4), slack else (side / 32))
   if 2 * (start_course.lead + start_course.slack) >= side { fail :too_far_off_centre }
-  var terrain = Terrain {
-    map,
-    side,
-    course: start_course,
-    rings: List.filled_by(levels, level => Ring(level, side)),
-  }
-
-  terrain.place_windows(start)
-  terrain
+  var rings = List.filled_by(levels, level => Ring(level, side))
+  place_windows(edit rings, map, start, side)
+  Terrain { map, side, course: start_course, rings }
 }
 
 pub fn Terrain.position(self) -> Point { @course.position }
@@ -102,7 +102,7 @@ pub fn Terrain.move_to<E>(edit self, position: Point, save: fn([Correction]) fai
   if next.centre != @course.centre {
     leaving = @corrections_leaving(next.centre)
     if not leaving.is_empty() { save(leaving) }
-    @place_windows(next.centre)
+    place_windows(edit @rings, @map, next.centre, @side)
   }
 
   @course = next
@@ -121,10 +121,15 @@ fn Terrain.corrections_leaving(self, centre: Point) -> List<Correction> {
   corrections
 }
 
-fn Terrain.place_windows(edit self, centre: Point) {
-  for level in 0..@rings.size {
-    window = placement.window(@map, centre, @side, level)
-    if window != @rings[level].area() { @rings[level].move_to(window) }
+fn place_windows(edit rings: [Ring], map: Area, centre: Point, side: Side) {
+  require not map.is_empty(), rings.size <= 32
+  claim every level, ring in rings {
+    ring.is_moved((old rings)[level], placement.window(map, centre, side, level))
+  }
+
+  for level, edit ring in rings {
+    window = placement.window(map, centre, side, level)
+    if window != ring.area() { ring.move_to(window) }
   }
 }
 
