@@ -39,6 +39,11 @@ pub fn Area.encloses(self, inner: Area) -> Bool {
   @west <= inner.west and inner.east <= @east and @south <= inner.south and inner.north <= @north
 }
 
+pub spec fn Area.overlaps(self, other: Area) -> Bool {
+  max(@west, other.west) < min(@east, other.east)
+    and max(@south, other.south) < min(@north, other.north)
+}
+
 // Returns the cells of a level that cover this area of level 0.
 pub fn Area.at_level(self, level: Level) -> Area {
   require not @is_empty()

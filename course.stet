@@ -54,6 +54,10 @@ type Bearing = underfoot | ahead | beside | behind
 // Returns a key that's lowest for the strip to read first: by bearing, then the nearest, and then
 // the coarsest, since that one can stand in for the others.
 pub fn Course.priority(self, level: Level, strip: Area) -> (Int, Int, Int) {
+  claim if not strip.is_empty() {
+    result.0 >= 0 and (result.0 == 0) == strip.has(@position.at_level(level))
+  }
+
   east = distance(@position.x, strip.west, strip.east, level)
   north = distance(@position.y, strip.south, strip.north, level)
   (Int(@bearing(east, north)), max(east.abs(), north.abs()), -level)

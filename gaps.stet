@@ -1,28 +1,89 @@
 // Keeps track of the cells of one window that aren't loaded, and of who was asked for them.
 import ./area { Area, Level, Point }
+import ./course { Course }
 
 // A strip to read from the height map. `area` is counted in the cells of `level`.
 pub type Request { pub readonly level: Level, pub readonly area: Area, ticket: Int }
 
-// A strip that hasn't arrived. It has no ticket until it's requested, or if that was given up.
+// A strip that hasn't arrived. It has no request until it's asked for, or if that was given up.
 //
 // It shrinks as its cells leave the window, and never grows. So an answer can only fill cells that
 // have been waiting since it was asked for, and none of those can have been corrected since.
-type Gap { area: Area, ticket: Int? }
+type Gap { area: Area, request: Request? }
 
 // Every cell of `requested` is either loaded or in one gap, and nobody has asked for the rest of
 // the window. So however many moves go by between reads, they add up to at most four new strips.
 pub type Gaps {
-  level: Level,
+  pub readonly level: Level,
   pub readonly window: Area,
   requested: Area,
   list: List<Gap>,
   last_ticket: Int,
 }
   claim @window.encloses(@requested)
+  claim every gap in @list { @requested.encloses(gap.area) and not gap.area.is_empty() }
+  claim every gap in @list {
+    if gap.request is some(request) {
+      request.area.encloses(gap.area) and request.level == @level and request.ticket <= @last_ticket
+    }
+  }
+  claim are_apart(@list)
+  claim every method { @level == old @level and @last_ticket >= old @last_ticket }
+
+// No two gaps share a cell or a request.
+spec fn are_apart(gaps: [Gap]) -> Bool {
+  every i, a in gaps {
+    every j, b in gaps {
+      if i != j {
+        not a.area.overlaps(b.area) and (a.request is none or a.request != b.request)
+      }
+    }
+  }
+}
 
 pub fn Gaps.new(level: Level) -> Gaps {
   Gaps { level, window: area.nowhere, requested: area.nowhere, list: [], last_ticket: 0 }
+}
+
+// A missing cell is one that needs a request.
+pub type Status = outside | missing | asked(Request) | loaded
+
+pub spec fn Gaps.status(self, cell: Point) -> Status {
+  claim (result is :loaded) == @is_loaded(cell)
+  claim (result is :outside) == not @window.has(cell)
+
+  if not @window.has(cell) { return :outside }
+  if not @requested.has(cell) { return :missing }
+  gap = @list.first_where(gap => gap.area.has(cell)) else return :loaded
+  if gap.request is some(request) { :asked(request) } else { :missing }
+}
+
+// Says whether it's too late for `request` to return this one.
+pub spec fn Gaps.is_past(self, request: Request) -> Bool { request.ticket <= @last_ticket }
+
+// Says whether a strip could be requested next. A new strip runs along one whole edge of
+// `requested`, which keeps that a rectangle. A corner goes with whichever of its edges is later.
+pub spec fn Gaps.is_offer(self, strip: Area) -> Bool {
+  (any gap in @list { gap.request is none and gap.area == strip })
+    or not strip.is_empty()
+      and if @requested.is_empty() {
+        strip == @window
+      } else {
+        @window.borders(@requested).has(strip)
+      }
+}
+
+pub spec fn Gaps.is_on_offer(self, cell: Point) -> Bool {
+  any strip: Area { @is_offer(strip) and strip.has(cell) }
+}
+
+pub proof fn missing_cells_bring_offers(gaps: Gaps) {
+  require every strip: Area { not gaps.is_offer(strip) }
+  claim every cell: Point { gaps.status(cell) is not :missing }
+
+  prove not gaps.is_offer(gaps.window)
+  prove every gap in gaps.list { not gaps.is_offer(gap.area) }
+  prove every strip in gaps.window.borders(gaps.requested) { not gaps.is_offer(strip) }
 }
 
 pub fn Gaps.is_empty(self) -> Bool { not @has_unrequested() and @list.is_empty() }
@@ -50,58 +111,113 @@ pub fn Gaps.move_to(edit self, window: Area) {
     @is_loaded(cell) == ((old self).is_loaded(cell) and window.has(cell))
   }
 
+  claim every cell: Point {
+    spec was = (old self).status(cell)
+    @status(cell)
+      == if not window.has(cell) { :outside } else if was is :outside { :missing } else { was }
+  }
+
   @window = window
   @requested = @requested.within(window)
   for edit gap in @list { gap.area = gap.area.within(window) }
   @list.retain(gap => not gap.area.is_empty())
 }
 
-// Visits each strip that could be requested next. A new strip runs along one whole edge of
-// `requested`, which keeps that a rectangle. A corner goes with whichever of its edges is later.
-pub inline fn Gaps.each_offer(self, visit: fn(Area)) {
-  for gap in @list {
-    if gap.ticket is none { visit(gap.area) }
+pub data Offer { level: Level, strip: Area, priority: (Int, Int, Int) }
+
+// Returns whichever is most urgent of `rival` and the strips that could be requested next.
+pub fn Gaps.best_offer(self, course: Course, rival: Offer?) -> Offer? {
+  claim result == rival
+    or result is some(offer)
+      and offer.level == @level
+      and @is_offer(offer.strip)
+      and offer.priority == course.priority(@level, offer.strip)
+  claim if rival is some(offer) { is_as_urgent(result, offer.priority) }
+  claim every strip: Area {
+    if @is_offer(strip) { is_as_urgent(result, course.priority(@level, strip)) }
   }
 
-  if not @has_unrequested() { return }
-  if @requested.is_empty() { return visit(@window) }
-  for strip in @window.borders(@requested) {
-    if not strip.is_empty() { visit(strip) }
+  var best = rival
+  for at, gap in @list {
+    invariant every earlier in @list[..at] {
+      if earlier.request is none { is_as_urgent(best, course.priority(@level, earlier.area)) }
+    }
+
+    if gap.request is none { consider(edit best, course, @level, gap.area) }
   }
+
+  if not @has_unrequested() { return best }
+  if @requested.is_empty() {
+    consider(edit best, course, @level, @window)
+    return best
+  }
+
+  borders = @window.borders(@requested)
+  for at, strip in borders {
+    invariant every gap in @list {
+      if gap.request is none { is_as_urgent(best, course.priority(@level, gap.area)) }
+    }
+
+    invariant every earlier in borders[..at] {
+      if not earlier.is_empty() { is_as_urgent(best, course.priority(@level, earlier)) }
+    }
+
+    if not strip.is_empty() { consider(edit best, course, @level, strip) }
+  }
+
+  best
+}
+
+inline fn consider(edit best: Offer?, course: Course, level: Level, strip: Area) {
+  priority = course.priority(level, strip)
+  if best is some(offer) and offer.priority <= priority { return }
+  best = Offer { level, strip, priority }
+}
+
+pub spec fn is_as_urgent(best: Offer?, priority: (Int, Int, Int)) -> Bool {
+  best is some(offer) and offer.priority <= priority
 }
 
 // Makes sure that a cell that needs a request is in one of the offers. If it's in a corner, the
 // western or eastern edge becomes a gap, and then the southern or northern strip has the corner.
 pub fn Gaps.put_on_offer(edit self, cell: Point) {
   claim @window == old @window
-  claim every other: Point { @is_loaded(other) == (old self).is_loaded(other) }
+  claim every other: Point { @status(other) == (old self).status(other) }
+  claim if @status(cell) is :missing { @is_on_offer(cell) }
 
   if @requested.south <= cell.y < @requested.north { return }
   if @requested.west <= cell.x < @requested.east { return }
   if @requested.is_empty() or not @window.has(cell) { return }
   [western, eastern, _, _] = @window.borders(@requested)
   edge = if cell.x < @requested.west { western } else { eastern }
-  @list.push(Gap { area: edge, ticket: none })
+  @list.push(Gap { area: edge, request: none })
   @requested = @requested.joined(edge)
 }
 
-// Makes a request for a strip that `each_offer` has just visited.
+// Makes a request for a strip that's on offer.
 pub fn Gaps.request(edit self, strip: Area) -> Request {
-  require @list.any(gap => gap.area == strip)
-    or strip == @window and @requested.is_empty()
-    or @window.borders(@requested).has(strip)
-
+  proved require @is_offer(strip)
+  claim result.level == @level and result.area == strip and @window == old @window
+  claim @is_past(result) and not (old self).is_past(result)
   claim every cell: Point { @is_loaded(cell) == (old self).is_loaded(cell) }
+  claim every cell: Point {
+    if strip.has(cell) {
+      (old self).status(cell) is :missing and @status(cell) == :asked(result)
+    } else {
+      @status(cell) == (old self).status(cell)
+    }
+  }
 
   @last_ticket += 1
+  request = Request { level: @level, area: strip, ticket: @last_ticket }
   if edit @list.first_where(gap => gap.area == strip) is some(gap) {
-    gap.ticket = @last_ticket
+    gap.request = request
   } else {
-    @list.push(Gap { area: strip, ticket: @last_ticket })
+    @list.push(Gap { area: strip, request })
     @requested = if @requested.is_empty() { strip } else { @requested.joined(strip) }
   }
 
-  Request { level: @level, area: strip, ticket: @last_ticket }
+  request
 }
 
 // Removes the gap that a request was for and returns it, unless none of it is still waiting.
@@ -117,17 +233,29 @@ pub fn Gaps.close(edit self, request: Request) -> Area? {
     }
   }
 
+  claim every cell: Point {
+    if result is some(area) and area.has(cell) {
+      (old self).status(cell) == :asked(request) and @status(cell) is :loaded
+    } else {
+      (old self).status(cell) != :asked(request) and @status(cell) == (old self).status(cell)
+    }
+  }
+
   @list.remove(try @find(request)).area
 }
 
 // Gives up on a request, so that what's left of its gap is offered again.
 pub fn Gaps.reopen(edit self, request: Request) {
   claim every cell: Point { @is_loaded(cell) == (old self).is_loaded(cell) }
+  claim every cell: Point {
+    spec was = (old self).status(cell)
+    @status(cell) == if was == :asked(request) { :missing } else { was }
+  }
 
-  if @find(request) is some(index) { @list[index].ticket = none }
+  if @find(request) is some(index) { @list[index].request = none }
 }
 
 fn Gaps.find(self, request: Request) -> Size? {
-  // Another Terrain's request can have the same ticket, so the place has to match too.
-  @list.find_where(gap => gap.ticket == request.ticket and request.area.encloses(gap.area))
+  // Another Terrain's request can have the same ticket, so all of it has to match.
+  @list.find_where(gap => gap.request == request)
 }

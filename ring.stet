@@ -16,6 +16,7 @@ pub type Ring {
   pub readonly corrected_count: Size,
 }
   claim @heights.size == @layout.side * @layout.side and @gaps.window == @layout.area
+  claim @gaps.level == @level
   claim every method { @level == old @level and @layout.side == old @layout.side }
   claim every method except [move_to] { @layout == old @layout }
 
@@ -65,7 +66,8 @@ pub spec fn Ring.is_moved(self, before: Ring, area: Area) -> Bool {
 pub fn Ring.put_on_offer(edit self, cell: Point) { @gaps.put_on_offer(cell) }
 
 pub fn Ring.request(edit self, strip: Area) -> Request {
-  // allow(slow-guard): it looks once through the requests that are out, as choosing the strip did.
+  proved require @gaps.is_offer(strip)
+
   @gaps.request(strip)
 }
 

@@ -5,7 +5,7 @@ pub module
 
 import ./area
 import ./course { Course }
-import ./gaps
+import ./gaps { Offer }
 import ./layout
 import ./placement
 import ./ring { Ring }
@@ -139,21 +139,43 @@ fn place_windows(edit rings: [Ring], map: Area, centre: Point, side: Side) {
 // Each request has to end with `load` or `retry`, which may come in any order and after any number
 // of moves.
 pub fn Terrain.next_request(edit self) -> Request? {
-  var best: Offer? = none
-  for level, edit ring in @rings {
-    ring.put_on_offer(@course.position.at_level(level))
-    ring.gaps.each_offer(strip => {
-      priority = @course.priority(level, strip)
-      if best is some(offer) and offer.priority <= priority { return }
-      best = Offer { level, strip, priority }
-    })
-  }
-
-  chosen = try best
+  for level, edit ring in @rings { ring.put_on_offer(@course.position.at_level(level)) }
+  chosen = try @most_urgent()
   @rings[chosen.level].request(chosen.strip)
 }
 
-type Offer { level: Level, strip: Area, priority: (Int, Int, Int) }
+fn Terrain.most_urgent(self) -> Offer? {
+  claim every level in 0..@levels() { @is_best_of(result, level) }
+  claim @is_offered(result)
+
+  var best: Offer? = none
+  for level, ring in @rings {
+    invariant @is_offered(best)
+    invariant every finer in 0..level { @is_best_of(best, finer) }
+
+    best = ring.gaps.best_offer(@course, best)
+  }
+
+  best
+}
+
+spec fn Terrain.is_offered(self, best: Offer?) -> Bool {
+  if best is some(offer) {
+    offer.level < @levels()
+      and @rings[offer.level].gaps.is_offer(offer.strip)
+      and offer.priority == @course.priority(offer.level, offer.strip)
+  } else {
+    true
+  }
+}
+
+spec fn Terrain.is_best_of(self, best: Offer?, level: Level) -> Bool {
+  every strip: Area {
+    if @rings[level].gaps.is_offer(strip) {
+      gaps.is_as_urgent(best, @course.priority(level, strip))
+    }
+  }
+}
 
 // Takes the heights for a request, in rows from south to north that each run from west to east.
 // Cells that have left the window since the request are ignored, and so is a second answer.
