@@ -1,6 +1,6 @@
 // Says which slot of a square array holds each cell of a window. The array wraps in both
 // directions, so a cell's slot doesn't depend on where the window is.
-import ./area { Area, Point }
+import ./area { Area, Coordinate, Point }
 
 // At the upper limit, one level's heights take 4 GiB.
 pub type Side = Int where 1 <= it <= 1 << 15
@@ -59,18 +59,24 @@ pub fn Layout.pieces(self, area: Area) -> [Area; 4] {
   ]
 }
 
-// Cells that are next to each other both on the ground and in the array, from `first` eastward.
-pub data Run { first: Point, start: Size, end: Size }
+// Cells that are next to each other both on the ground and in the array.
+pub data Run { start: Size, end: Size }
 
-pub inline fn Layout.each_run(self, area: Area, visit: fn(Run)) {
-  for piece in @pieces(area) {
-    if piece.is_empty() { continue }
-    for y in piece.south..piece.north {
-      first = Point { x: piece.west, y }
-      start = @slot(first)
-      visit(Run { first, start, end: start + piece.columns() })
+// Returns the slots of one row of a piece.
+pub inline fn Layout.run(self, piece: Area, y: Coordinate) -> Run {
+  proved require @area.encloses(piece) and @is_unbroken(piece) and not piece.is_empty()
+  proved require piece.south <= y < piece.north
+  claim result.end - result.start == piece.columns()
+  claim every cell: Point {
+    if piece.has(cell) and cell.y == y {
+      @slot(cell) == result.start + cell.x - piece.west
+    } else if @area.has(cell) {
+      not result.start <= @slot(cell) < result.end
     }
   }
+
+  start = @slot(Point { x: piece.west, y })
+  Run { start, end: start + piece.columns() }
 }
 
 // No two cells of a window share a slot, so storing one never overwrites another.

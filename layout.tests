@@ -21,13 +21,17 @@ test "the runs of a whole window visit each slot once, under its own cell" {
   south = each(-4..4)
   area = Area { west, south, east: west + 3, north: south + 3 }
   var slots = List<Int>()
-  Layout(3, area).each_run(area, run => {
-    for slot in run.start..run.end {
-      x = run.first.x + slot - run.start
-      expect slot == run.first.y.floor_mod(3) * 3 + x.floor_mod(3)
-      slots.push(slot)
+  layout = Layout(3, area)
+  for piece in layout.pieces(area).filter(piece => not piece.is_empty()) {
+    for y in piece.south..piece.north {
+      run = layout.run(piece, y)
+      for slot in run.start..run.end {
+        x = piece.west + slot - run.start
+        expect slot == y.floor_mod(3) * 3 + x.floor_mod(3)
+        slots.push(slot)
+      }
     }
-  })
+  }
 
   expect slots.sorted() == [0, 1, 2, 3, 4, 5, 6, 7, 8]
 }

@@ -1,47 +1,73 @@
 // One bit for each slot. lib/bitset can't clear a range, as a move has to.
 
-pub type Marks { words: List<u64> }
+pub type Marks { words: List<u64>, pub readonly count: Size }
+  claim @count == @words.sum(word => word.count_ones())
+  claim every method { @capacity() == (old self).capacity() }
 
-pub fn Marks.new(slots: Size) -> Marks { Marks { words: List.filled(slots.ceil_div(64), u64(0)) } }
+pub fn Marks.new(slots: Size) -> Marks {
+  claim result.capacity() >= slots and result.count == 0
 
-pub fn Marks.has(self, slot: Size) -> Bool { (@words[slot >> 6] & bit(slot)) != 0 }
-
-pub fn Marks.add(edit self, slot: Size) { @words[slot >> 6] |= bit(slot) }
-
-pub fn Marks.remove_range(edit self, start: Size, end: Size) {
-  each_word(start, end, (index, mask) => { @words[index] &= ~mask })
+  Marks { words: List.filled(slots.ceil_div(64), u64(0)), count: 0 }
 }
 
-pub fn Marks.count_in(self, start: Size, end: Size) -> Size {
-  var count = 0
-  each_word(start, end, (index, mask) => { count += (@words[index] & mask).count_ones() })
-  count
+pub spec fn Marks.capacity(self) -> Int { @words.size * 64 }
+
+pub spec fn Marks.is_marked(self, slot: Int) -> Bool {
+  0 <= slot < @capacity() and has_bit(@words[slot / 64], slot % 64)
 }
 
-// Visits the marked slots in start..end, in order.
-pub inline fn Marks.each_in(self, start: Size, end: Size, visit: fn(Size)) {
-  each_word(start, end, (index, mask) => {
-    var rest = @words[index] & mask
-    while rest != 0 {
-      decreases rest
-
-      visit(index * 64 + rest.trailing_zeros())
-      rest &= rest - 1
-    }
-  })
+// This is why a caller may skip its search when the count is zero.
+pub proof fn none_counted(marks: Marks) {
+  require marks.count == 0
+  claim every slot: Int { not marks.is_marked(slot) }
 }
 
-fn bit(slot: Size) -> u64 { u64(1) << (slot & 63) }
-
-// Visits each word that start..end touches, with a mask of the bits that are in that range.
-inline fn each_word(start: Size, end: Size, visit: fn(Size, u64)) {
-  if start >= end { return }
-  last = (end - 1) >> 6
-  var mask = u64.max_value() <<% (start & 63)
-  for index in (start >> 6)..last {
-    visit(index, mask)
-    mask = u64.max_value()
+pub fn Marks.add(edit self, slot: Size) {
+  claim every other: Int {
+    @is_marked(other) == ((old self).is_marked(other) or other == slot)
   }
 
-  visit(last, mask & (u64.max_value() >> (63 - ((end - 1) & 63))))
+  claim @count == old @count + Int(not (old self).is_marked(slot))
+
+  bit = u64(1) << (slot % 64)
+  if (@words[slot / 64] & bit) == 0 { @count += 1 }
+  @words[slot / 64] |= bit
+}
+
+pub fn Marks.remove_range(edit self, start: Size, end: Size) {
+  claim every slot: Int {
+    @is_marked(slot) == ((old self).is_marked(slot) and not start <= slot < end)
+  }
+
+  if start >= end { return }
+  for index in start / 64..end.ceil_div(64) {
+    invariant every slot: Int {
+      @is_marked(slot) == ((old self).is_marked(slot) and not start <= slot < min(end, index * 64))
+    }
+
+    word = @words[index]
+    kept = word & ~mask(index, start, end)
+    @count -= word.count_ones() - kept.count_ones()
+    @words[index] = kept
+  }
+}
+
+// Returns the marks that are both in start..end and in one word, whose lowest bit is for the slot
+// `index * 64`.
+pub inline fn Marks.word(self, index: Size, start: Size, end: Size) -> u64 {
+  require start < (index + 1) * 64, index * 64 < end
+  claim every bit in 0..64 {
+    has_bit(result, bit) == (start <= index * 64 + bit < end and @is_marked(index * 64 + bit))
+  }
+
+  @words[index] & mask(index, start, end)
+}
+
+// Returns the bits of a word that are in start..end, which has to touch that word.
+inline fn mask(index: Size, start: Size, end: Size) -> u64 {
+  require start < (index + 1) * 64, index * 64 < end
+  claim every bit in 0..64 { has_bit(result, bit) == (start <= index * 64 + bit < end) }
+
+  (u64.max_value() <<% max(start - index * 64, 0))
+    & (u64.max_value() >> max((index + 1) * 64 - end, 0))
 }

@@ -1,9 +1,12 @@
 // One level's window: its heights, and which of them are missing or corrected.
-import ./area { Area, Level, Point }
+import ./area { Area, Coordinate, Level, Point }
 import ./gaps { Gaps, Request }
 import ./layout { Layout, Side }
 import ./marks { Marks }
 import ./view { Patch }
+
+// A height to write to the height map. `cell` is counted in the cells of `level`.
+pub data Correction { cell: Point, height: i32, level: Level }
 
 // A slot is never cleared, so it may only be read while `gaps` says that its cell is loaded. Only
 // such a slot is ever marked as corrected.
@@ -13,7 +16,6 @@ pub type Ring {
   pub readonly gaps: Gaps,
   heights: List<i32>,
   corrected: Marks,
-  pub readonly corrected_count: Size,
 }
   claim @heights.size == @layout.side * @layout.side and @gaps.window == @layout.area
   claim @gaps.level == @level
@@ -28,7 +30,6 @@ pub fn Ring.new(level: Level, side: Side) -> Ring {
     gaps: Gaps(level),
     heights: List.filled(side * side, i32(0)),
     corrected: Marks(side * side),
-    corrected_count: 0,
   }
 }
 
@@ -148,25 +149,48 @@ pub fn Ring.correct(edit self, cell: Point, height: i32) -> Bool {
 
   slot = @loaded_slot(cell) else return false
   @heights[slot] = height
-  if not @corrected.has(slot) { @corrected_count += 1 }
   @corrected.add(slot)
   true
 }
 
-// Visits each cell of an area that has an unsaved correction, with its height.
-pub fn Ring.each_correction(self, area: Area, visit: fn(Point, i32)) {
-  if @corrected_count == 0 { return }
-  @layout.each_run(area, run => {
-    @corrected.each_in(run.start, run.end, slot => {
-      visit(Point { x: run.first.x + slot - run.start, y: run.first.y }, @heights[slot])
-    })
-  })
+pub fn Ring.unsaved(self) -> Size { @corrected.count }
+
+// Adds an area's unsaved corrections to a list.
+pub fn Ring.list_corrections(self, area: Area, edit list: List<Correction>) {
+  if @corrected.count == 0 { return }
+  for piece in @layout.pieces(area) {
+    if piece.is_empty() { continue }
+    for y in piece.south..piece.north { @list_row(piece, y, edit list) }
+  }
 }
 
-pub fn Ring.mark_saved(edit self, area: Area) {
-  if @corrected_count == 0 { return }
-  @layout.each_run(area, run => {
-    @corrected_count -= @corrected.count_in(run.start, run.end)
-    @corrected.remove_range(run.start, run.end)
-  })
+inline fn Ring.list_row(self, piece: Area, y: Coordinate, edit list: List<Correction>) {
+  proved require @area().encloses(piece) and @layout.is_unbroken(piece) and not piece.is_empty()
+  proved require piece.south <= y < piece.north
+
+  run = @layout.run(piece, y)
+  for index in run.start / 64..run.end.ceil_div(64) {
+    var rest = @corrected.word(index, run.start, run.end)
+    while rest != 0 {
+      decreases rest
+
+      slot = index * 64 + rest.trailing_zeros()
+      cell = Point { x: piece.west + slot - run.start, y }
+      list.push(Correction { cell, height: @heights[slot], level: @level })
+      rest &= rest - 1
+    }
+  }
+}
+
+pub fn Ring.mark_saved(edit self, area: Area) { unmark(edit @corrected, @layout, area) }
+
+fn unmark(edit marks: Marks, layout: Layout, area: Area) {
+  if marks.count == 0 { return }
+  for piece in layout.pieces(area) {
+    if piece.is_empty() { continue }
+    for y in piece.south..piece.north {
+      run = layout.run(piece, y)
+      marks.remove_range(run.start, run.end)
+    }
+  }
 }

@@ -18,6 +18,7 @@ pub type Level = area.Level
 pub type Side = layout.Side
 pub type Reach = course.Reach
 pub type Request = gaps.Request
+pub type Correction = ring.Correction
 pub type Patch = view.Patch
 pub type View = view.View
 pub type LevelCount = Int where 1 <= it <= 32
@@ -41,9 +42,6 @@ Problem is Shown {
 
 // A height, and the level that it came from.
 pub data Sample { height: i32, level: Level }
-
-// A height to write to the height map. `cell` is counted in the cells of `level`.
-pub data Correction { cell: Point, height: i32, level: Level }
 
 pub type Terrain {
   pub readonly map: Area,
@@ -112,9 +110,7 @@ fn Terrain.corrections_leaving(self, centre: Point) -> List<Correction> {
   var corrections = List<Correction>()
   for level, ring in @rings {
     for strip in ring.area().without(placement.window(@map, centre, @side, level)) {
-      ring.each_correction(strip, (cell, height) => {
-        corrections.push(Correction { cell, height, level })
-      })
+      ring.list_corrections(strip, edit corrections)
     }
   }
 
@@ -271,7 +267,7 @@ pub fn Terrain.correct(edit self, point: Point, height: i32, level: Level = 0) f
 }
 
 // Counts the corrected cells that haven't been saved.
-pub fn Terrain.unsaved(self) -> Int { @rings.sum(ring => ring.corrected_count) }
+pub fn Terrain.unsaved(self) -> Int { @rings.sum(ring => ring.unsaved()) }
 
 // Calls `save` once with every unsaved correction, if there are any. Call this before you drop the
 // Terrain. If `save` fails, they all stay unsaved.
@@ -279,11 +275,7 @@ pub fn Terrain.flush<E>(edit self, save: fn([Correction]) fails E) fails E {
   claim if fails { identical(self, old self) }
 
   var corrections = List<Correction>()
-  for level, ring in @rings {
-    ring.each_correction(ring.area(), (cell, height) => {
-      corrections.push(Correction { cell, height, level })
-    })
-  }
+  for ring in @rings { ring.list_corrections(ring.area(), edit corrections) }
 
   if not corrections.is_empty() { save(corrections) }
   for edit ring in @rings { ring.mark_saved(ring.area()) }
