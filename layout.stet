@@ -20,12 +20,19 @@ pub fn Layout.new(side: Side, area: Area) -> Layout {
 
 fn next_wrap(start: Int, side: Side) -> Int { start - start.floor_mod(side) + side }
 
+// The window's position isn't in this formula, which is why a move shifts nothing.
+pub spec fn slot_of(cell: Point, side: Side) -> Int {
+  opaque
+
+  claim 0 <= result < side * side
+
+  cell.y.floor_mod(side) * side + cell.x.floor_mod(side)
+}
+
 pub fn Layout.slot(self, cell: Point) -> Size {
   require @area.has(cell)
   claim result < @side * @side
-
-  // The window's position isn't in this formula, which is why a move shifts nothing.
-  claim result == cell.y.floor_mod(@side) * @side + cell.x.floor_mod(@side)
+  claim result == slot_of(cell, @side)
 
   offset(cell.y, @wrap_y, @side) * @side + offset(cell.x, @wrap_x, @side)
 }
@@ -69,13 +76,23 @@ pub inline fn Layout.run(self, piece: Area, y: Coordinate) -> Run {
   claim result.end - result.start == piece.columns()
   claim every cell: Point {
     if piece.has(cell) and cell.y == y {
-      @slot(cell) == result.start + cell.x - piece.west
+      slot_of(cell, @side) == result.start + cell.x - piece.west
     } else if @area.has(cell) {
-      not result.start <= @slot(cell) < result.end
+      not result.start <= slot_of(cell, @side) < result.end
     }
   }
 
   start = @slot(Point { x: piece.west, y })
+
+  // This is quicker to prove by the wrapping offsets than by the formula's divisions.
+  prove every cell: Point {
+    if piece.has(cell) and cell.y == y {
+      @slot(cell) == start + cell.x - piece.west
+    } else if @area.has(cell) {
+      not start <= @slot(cell) < start + piece.columns()
+    }
+  }
+
   Run { start, end: start + piece.columns() }
 }
 
@@ -83,4 +100,5 @@ pub inline fn Layout.run(self, piece: Area, y: Coordinate) -> Run {
 pub proof fn slots_differ(layout: Layout, a: Point, b: Point) {
   require layout.area.has(a), layout.area.has(b), a != b
   claim layout.slot(a) != layout.slot(b)
+  claim slot_of(a, layout.side) != slot_of(b, layout.side)
 }

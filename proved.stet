@@ -30,6 +30,8 @@ pub proof fn each_window_is_in_the_next(ground: Terrain, level: Level, point: Po
   require ground.map.has(point), level + 1 < ground.levels()
   require ground.window(level).has(point.at_level(level))
   claim ground.window(level + 1).has(point.at_level(level + 1))
+
+  windows_nest(ground.map, ground.centre(), ground.side, level, point)
 }
 
 pub data SaveFailed {}

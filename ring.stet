@@ -1,8 +1,8 @@
 // One level's window: its heights, and which of them are missing or corrected.
 import ./area { Area, Coordinate, Level, Point }
 import ./gaps { Gaps, Request }
-import ./layout { Layout, Side }
-import ./marks { Marks }
+import ./layout { Layout, Side, slot_of, slots_differ }
+import ./marks { Marks, none_counted }
 import ./view { Patch }
 
 // A height to write to the height map. `cell` is counted in the cells of `level`.
@@ -18,7 +18,14 @@ pub type Ring {
   corrected: Marks,
 }
   claim @heights.size == @layout.side * @layout.side and @gaps.window == @layout.area
-  claim @gaps.level == @level
+  claim @gaps.level == @level and @corrected.capacity() >= @heights.size
+  claim every slot: Int {
+    if @corrected.is_marked(slot) {
+      any cell: Point {
+        @gaps.is_loaded(cell) and slot_of(cell, @layout.side) == slot
+      }
+    }
+  }
   claim every method { @level == old @level and @layout.side == old @layout.side }
   claim every method except [move_to] { @layout == old @layout }
 
@@ -31,6 +38,45 @@ pub fn Ring.new(level: Level, side: Side) -> Ring {
     heights: List.filled(side * side, i32(0)),
     corrected: Marks(side * side),
   }
+}
+
+// All that there is to know about a cell. A missing one needs a request, and a corrected one hasn't
+// been saved.
+pub type State = outside | missing | asked(Request) | loaded(i32) | corrected(i32)
+
+pub spec fn Ring.state(self, cell: Point) -> State {
+  opaque
+
+  claim result.height() == @get(cell)
+  claim (result is :outside) == not @area().has(cell)
+
+  match @gaps.status(cell) {
+    :outside => :outside
+    :missing => :missing
+    :asked(request) => :asked(request)
+    :loaded => {
+      slot = slot_of(cell, @layout.side)
+      if @corrected.is_marked(slot) { :corrected(@heights[slot]) } else { :loaded(@heights[slot]) }
+    }
+  }
+}
+
+pub spec fn State.height(self) -> i32? {
+  if self is :loaded(height) | :corrected(height) { height } else { none }
+}
+
+// A cell that stays in the window stays as it was, and one that's new to it is missing.
+pub spec fn State.moved(self, is_in_window: Bool) -> State {
+  if not is_in_window { :outside } else if self is :outside { :missing } else { self }
+}
+
+pub spec fn State.saved(self) -> State {
+  if self is :corrected(height) { :loaded(height) } else { self }
+}
+
+// Says whether a correction is this ring's, and hasn't been saved.
+pub spec fn Ring.holds(self, correction: Correction) -> Bool {
+  correction.level == @level and @state(correction.cell) == :corrected(correction.height)
 }
 
 pub fn Ring.area(self) -> Area { @layout.area }
@@ -55,24 +101,50 @@ pub fn Ring.move_to(edit self, area: Area) {
     @get(cell) == if area.has(cell) { (old self).get(cell) } else { none }
   }
 
-  for leaving in @layout.area.without(area) { @mark_saved(leaving) }
+  claim every cell: Point { @state(cell) == (old self).state(cell).moved(area.has(cell)) }
+
+  unmark_outside(edit @corrected, @layout, area)
   @layout = Layout(@layout.side, area)
   @gaps.move_to(area)
 }
 
 pub spec fn Ring.is_moved(self, before: Ring, area: Area) -> Bool {
-  @level == before.level and @layout.side == before.layout.side and @area() == area
+  @level == before.level
+    and @layout.side == before.layout.side
+    and @area() == area
+    and every cell: Point { @state(cell) == before.state(cell).moved(area.has(cell)) }
 }
 
-pub fn Ring.put_on_offer(edit self, cell: Point) { @gaps.put_on_offer(cell) }
+pub fn Ring.put_on_offer(edit self, cell: Point) {
+  claim every other: Point { @state(other) == (old self).state(other) }
+  claim if @state(cell) is :missing { @gaps.is_on_offer(cell) }
+
+  @gaps.put_on_offer(cell)
+}
 
 pub fn Ring.request(edit self, strip: Area) -> Request {
   proved require @gaps.is_offer(strip)
+  claim result.level == @level and result.area == strip
+  claim @gaps.is_past(result) and not (old @gaps).is_past(result)
+  claim every cell: Point {
+    if strip.has(cell) {
+      (old self).state(cell) is :missing and @state(cell) == :asked(result)
+    } else {
+      @state(cell) == (old self).state(cell)
+    }
+  }
 
   @gaps.request(strip)
 }
 
-pub fn Ring.retry(edit self, request: Request) { @gaps.reopen(request) }
+pub fn Ring.retry(edit self, request: Request) {
+  claim every cell: Point {
+    spec was = (old self).state(cell)
+    @state(cell) == if was == :asked(request) { :missing } else { was }
+  }
+
+  @gaps.reopen(request)
+}
 
 // Stores the heights of those of a request's cells that are still waiting for it.
 pub fn Ring.load(edit self, request: Request, heights: [i32]) {
@@ -86,49 +158,80 @@ pub fn Ring.load(edit self, request: Request, heights: [i32]) {
         and @get(cell) == height_of(cell, request.area, heights)
   }
 
+  claim every cell: Point {
+    spec was = (old self).state(cell)
+    @state(cell)
+      == if was == :asked(request) { :loaded(height_of(cell, request.area, heights)) } else { was }
+  }
+
+  prove every cell: Point {
+    if @gaps.status(cell) is :asked(_) { not @corrected.is_marked(slot_of(cell, @layout.side)) }
+  } by {
+    only_loaded_cells_are_marked(self, cell)
+  }
+
   waiting = @gaps.close(request) else return
-  for piece in @layout.pieces(waiting) {
-    store(edit @heights, @layout, piece, request.area, heights)
+  store(edit @heights, @layout, waiting, request.area, heights)
+}
+
+proof fn only_loaded_cells_are_marked(ring: Ring, cell: Point) {
+  require ring.area().has(cell), not ring.gaps.is_loaded(cell)
+  claim not ring.corrected.is_marked(slot_of(cell, ring.layout.side))
+
+  prove every other: Point {
+    if ring.gaps.is_loaded(other) {
+      slot_of(other, ring.layout.side) != slot_of(cell, ring.layout.side)
+    }
+  } by {
+    slots_differ(ring.layout, other, cell)
   }
 }
 
 // An area's heights come a row at a time, starting in the south-west.
-spec fn height_of(cell: Point, area: Area, heights: [i32]) -> i32 {
+pub spec fn height_of(cell: Point, area: Area, heights: [i32]) -> i32 {
   heights[(cell.y - area.south) * (area.east - area.west) + cell.x - area.west]
 }
 
-// Copies a piece that doesn't wrap, out of the heights of a source area.
-fn store(edit slots: [i32], layout: Layout, piece: Area, source: Area, heights: [i32]) {
-  require slots.size == layout.side * layout.side, heights.size == source.cell_count()
-  require layout.area.encloses(piece), source.encloses(piece), layout.is_unbroken(piece)
-  claim every cell: Point {
+// Says that the slots of `cells` have their heights from a source area, and that the window's other
+// cells have what they had.
+spec fn is_stored(
+  slots: [i32],
+  before: [i32],
+  layout: Layout,
+  cells: Area,
+  source: Area,
+  heights: [i32],
+) -> Bool {
+  every cell: Point {
+    spec slot = slot_of(cell, layout.side)
     if layout.area.has(cell) {
-      slots[layout.slot(cell)]
-        == if piece.has(cell) {
-          height_of(cell, source, heights)
-        } else {
-          (old slots)[layout.slot(cell)]
-        }
+      slots[slot] == if cells.has(cell) { height_of(cell, source, heights) } else { before[slot] }
     }
   }
+}
+
+fn store(edit slots: [i32], layout: Layout, cells: Area, source: Area, heights: [i32]) {
+  require slots.size == layout.side * layout.side, heights.size == source.cell_count()
+  require layout.area.encloses(cells), source.encloses(cells)
+  claim is_stored(slots, old slots, layout, cells, source, heights)
+
+  for piece in layout.pieces(cells) { store_piece(edit slots, layout, piece, source, heights) }
+}
+
+// Copies a piece that doesn't wrap.
+fn store_piece(edit slots: [i32], layout: Layout, piece: Area, source: Area, heights: [i32]) {
+  require slots.size == layout.side * layout.side, heights.size == source.cell_count()
+  require layout.area.encloses(piece), source.encloses(piece), layout.is_unbroken(piece)
+  claim is_stored(slots, old slots, layout, piece, source, heights)
 
   if piece.is_empty() { return }
   for y in piece.south..piece.north {
-    invariant every cell: Point {
-      if layout.area.has(cell) {
-        slots[layout.slot(cell)]
-          == if piece.has(cell) and cell.y < y {
-            height_of(cell, source, heights)
-          } else {
-            (old slots)[layout.slot(cell)]
-          }
-      }
-    }
+    invariant is_stored(slots, old slots, layout, Area { ..piece, north: y }, source, heights)
 
-    start = layout.slot(Point { x: piece.west, y })
+    run = layout.run(piece, y)
     from = (y - source.south) * source.columns() + piece.west - source.west
-    prefetch_later_row(slots, start, start + piece.columns(), layout.side)
-    slots[start..start + piece.columns()].copy_from(heights[from..from + piece.columns()])
+    prefetch_later_row(slots, run.start, run.end, layout.side)
+    slots[run.start..run.end].copy_from(heights[from..from + piece.columns()])
   }
 }
 
@@ -147,7 +250,18 @@ pub fn Ring.correct(edit self, cell: Point, height: i32) -> Bool {
     @get(other) == if result and other == cell { some(height) } else { (old self).get(other) }
   }
 
+  claim every other: Point {
+    @state(other)
+      == if result and other == cell { :corrected(height) } else { (old self).state(other) }
+  }
+
   slot = @loaded_slot(cell) else return false
+  prove every other: Point {
+    if @area().has(other) and other != cell { slot_of(other, @layout.side) != slot }
+  } by {
+    slots_differ(@layout, other, cell)
+  }
+
   @heights[slot] = height
   @corrected.add(slot)
   true
@@ -182,15 +296,64 @@ inline fn Ring.list_row(self, piece: Area, y: Coordinate, edit list: List<Correc
   }
 }
 
-pub fn Ring.mark_saved(edit self, area: Area) { unmark(edit @corrected, @layout, area) }
+pub fn Ring.mark_saved(edit self) {
+  claim every cell: Point { @state(cell) == (old self).state(cell).saved() }
 
-fn unmark(edit marks: Marks, layout: Layout, area: Area) {
-  if marks.count == 0 { return }
-  for piece in layout.pieces(area) {
-    if piece.is_empty() { continue }
-    for y in piece.south..piece.north {
-      run = layout.run(piece, y)
-      marks.remove_range(run.start, run.end)
+  unmark(edit @corrected, @layout, @layout.area)
+}
+
+fn unmark_outside(edit marks: Marks, layout: Layout, area: Area) {
+  claim marks.capacity() == (old marks).capacity()
+  claim every slot: Int {
+    if marks.is_marked(slot) { (old marks).is_marked(slot) }
+  }
+
+  claim every cell: Point {
+    spec slot = slot_of(cell, layout.side)
+    if layout.area.has(cell) {
+      marks.is_marked(slot) == ((old marks).is_marked(slot) and area.has(cell))
     }
   }
+
+  for leaving in layout.area.without(area) { unmark(edit marks, layout, leaving) }
+}
+
+fn unmark(edit marks: Marks, layout: Layout, area: Area) {
+  require layout.area.encloses(area)
+  claim is_unmarked(marks, old marks, layout, area)
+
+  if marks.count == 0 {
+    proof none_counted(marks)
+    return
+  }
+
+  for piece in layout.pieces(area) { unmark_piece(edit marks, layout, piece) }
+}
+
+fn unmark_piece(edit marks: Marks, layout: Layout, piece: Area) {
+  proved require layout.area.encloses(piece) and layout.is_unbroken(piece)
+  claim is_unmarked(marks, old marks, layout, piece)
+
+  if piece.is_empty() { return }
+  for y in piece.south..piece.north {
+    invariant is_unmarked(marks, old marks, layout, Area { ..piece, north: y })
+
+    run = layout.run(piece, y)
+    marks.remove_range(run.start, run.end)
+  }
+}
+
+// Says that an area's cells have lost their marks, that the others have kept theirs, and that no
+// slot has gained one.
+spec fn is_unmarked(marks: Marks, before: Marks, layout: Layout, area: Area) -> Bool {
+  marks.capacity() == before.capacity()
+    and (every slot: Int {
+      if marks.is_marked(slot) { before.is_marked(slot) }
+    })
+    and every cell: Point {
+      if layout.area.has(cell) {
+        marks.is_marked(slot_of(cell, layout.side))
+          == (before.is_marked(slot_of(cell, layout.side)) and not area.has(cell))
+      }
+    }
 }

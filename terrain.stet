@@ -79,6 +79,8 @@ pub fn Terrain.new(
 
 pub fn Terrain.position(self) -> Point { @course.position }
 
+internal spec fn Terrain.centre(self) -> Point { @course.centre }
+
 pub fn Terrain.levels(self) -> LevelCount { @rings.size }
 
 // Returns the cells that a level's window covers, whether or not they're loaded.
@@ -124,6 +126,10 @@ fn place_windows(edit rings: [Ring], map: Area, centre: Point, side: Side) {
   }
 
   for level, edit ring in rings {
+    invariant every finer in 0..level {
+      rings[finer].is_moved((old rings)[finer], placement.window(map, centre, side, finer))
+    }
+
     window = placement.window(map, centre, side, level)
     if window != ring.area() { ring.move_to(window) }
   }
@@ -278,5 +284,5 @@ pub fn Terrain.flush<E>(edit self, save: fn([Correction]) fails E) fails E {
   for ring in @rings { ring.list_corrections(ring.area(), edit corrections) }
 
   if not corrections.is_empty() { save(corrections) }
-  for edit ring in @rings { ring.mark_saved(ring.area()) }
+  for edit ring in @rings { ring.mark_saved() }
 }
