@@ -3,7 +3,7 @@ import ./area { Area, Level, Point }
 import ./course { Course }
 import ./layout { Side }
 import ./placement { window }
-import ./terrain { Terrain }
+import ./terrain { Correction, Terrain }
 
 // Ground that a window covers is also covered by the next coarser one.
 pub proof fn windows_nest(map: Area, centre: Point, side: Side, level: Level, point: Point) {
@@ -36,16 +36,52 @@ pub proof fn each_window_is_in_the_next(ground: Terrain, level: Level, point: Po
 
 pub data SaveFailed {}
 
-// A generic function is only proved for the closures that it's given, so these give it one that can
-// fail.
-pub fn failed_move_changes_nothing(edit ground: Terrain, position: Point, room: Int) {
-  claim if fails { identical(ground, old ground) }
+// A generic function is only proved for the closures that it's given. So these give it one that
+// notes what it's called with, and that may or may not fail.
+pub type Disk { room: Int, calls: Size, saved: List<Correction> }
 
-  ground.move_to(position, corrections => if corrections.size > room { fail SaveFailed {} })
+fn Disk.save(edit self, corrections: [Correction]) {
+  proved require not corrections.is_empty()
+
+  @calls += 1
+  if corrections.size > @room { fail SaveFailed {} }
+  @saved.extend(corrections)
 }
 
-pub fn failed_flush_changes_nothing(edit ground: Terrain, room: Int) {
+pub fn move_and_save(edit ground: Terrain, position: Point, edit disk: Disk) {
   claim if fails { identical(ground, old ground) }
+  claim disk.calls <= old disk.calls + 1
 
-  ground.flush(corrections => if corrections.size > room { fail SaveFailed {} })
+  // A move only fails if its save does.
+  claim fails == (disk.calls > old disk.calls and disk.saved == old disk.saved)
+
+  // Just the corrections that have left are saved, once each.
+  claim every it: Correction {
+    disk.saved.count_of(it)
+      == (old disk.saved).count_of(it)
+        + Int((old ground).holds(it) and not ground.window(it.level).has(it.cell))
+  }
+
+  // No correction is lost.
+  claim every it: Correction {
+    if (old ground).holds(it) { ground.holds(it) or disk.saved.has(it) }
+  }
+
+  ground.move_to(position, corrections => disk.save(corrections))
+}
+
+pub fn flush_and_save(edit ground: Terrain, edit disk: Disk) {
+  claim if fails { identical(ground, old ground) }
+  claim disk.calls <= old disk.calls + 1
+  claim fails == (disk.calls > old disk.calls and disk.saved == old disk.saved)
+  claim every it: Correction {
+    disk.saved.count_of(it)
+      == (old disk.saved).count_of(it) + Int(succeeds and (old ground).holds(it))
+  }
+
+  claim every it: Correction {
+    if (old ground).holds(it) { ground.holds(it) or disk.saved.has(it) }
+  }
+
+  ground.flush(corrections => disk.save(corrections))
 }

@@ -1,7 +1,10 @@
 // One level's window: its heights, and which of them are missing or corrected.
-import ./area { Area, Coordinate, Level, Point }
+
+part corrections
+
+import ./area { Area, Level, Point }
 import ./gaps { Gaps, Request }
-import ./layout { Layout, Side, slot_of, slots_differ }
+import ./layout { Layout, Run, Side, slot_of, slots_differ }
 import ./marks { Marks, none_counted }
 import ./view { Patch }
 
@@ -268,92 +271,3 @@ pub fn Ring.correct(edit self, cell: Point, height: i32) -> Bool {
 }
 
 pub fn Ring.unsaved(self) -> Size { @corrected.count }
-
-// Adds an area's unsaved corrections to a list.
-pub fn Ring.list_corrections(self, area: Area, edit list: List<Correction>) {
-  if @corrected.count == 0 { return }
-  for piece in @layout.pieces(area) {
-    if piece.is_empty() { continue }
-    for y in piece.south..piece.north { @list_row(piece, y, edit list) }
-  }
-}
-
-inline fn Ring.list_row(self, piece: Area, y: Coordinate, edit list: List<Correction>) {
-  proved require @area().encloses(piece) and @layout.is_unbroken(piece) and not piece.is_empty()
-  proved require piece.south <= y < piece.north
-
-  run = @layout.run(piece, y)
-  for index in run.start / 64..run.end.ceil_div(64) {
-    var rest = @corrected.word(index, run.start, run.end)
-    while rest != 0 {
-      decreases rest
-
-      slot = index * 64 + rest.trailing_zeros()
-      cell = Point { x: piece.west + slot - run.start, y }
-      list.push(Correction { cell, height: @heights[slot], level: @level })
-      rest &= rest - 1
-    }
-  }
-}
-
-pub fn Ring.mark_saved(edit self) {
-  claim every cell: Point { @state(cell) == (old self).state(cell).saved() }
-
-  unmark(edit @corrected, @layout, @layout.area)
-}
-
-fn unmark_outside(edit marks: Marks, layout: Layout, area: Area) {
-  claim marks.capacity() == (old marks).capacity()
-  claim every slot: Int {
-    if marks.is_marked(slot) { (old marks).is_marked(slot) }
-  }
-
-  claim every cell: Point {
-    spec slot = slot_of(cell, layout.side)
-    if layout.area.has(cell) {
-      marks.is_marked(slot) == ((old marks).is_marked(slot) and area.has(cell))
-    }
-  }
-
-  for leaving in layout.area.without(area) { unmark(edit marks, layout, leaving) }
-}
-
-fn unmark(edit marks: Marks, layout: Layout, area: Area) {
-  require layout.area.encloses(area)
-  claim is_unmarked(marks, old marks, layout, area)
-
-  if marks.count == 0 {
-    proof none_counted(marks)
-    return
-  }
-
-  for piece in layout.pieces(area) { unmark_piece(edit marks, layout, piece) }
-}
-
-fn unmark_piece(edit marks: Marks, layout: Layout, piece: Area) {
-  proved require layout.area.encloses(piece) and layout.is_unbroken(piece)
-  claim is_unmarked(marks, old marks, layout, piece)
-
-  if piece.is_empty() { return }
-  for y in piece.south..piece.north {
-    invariant is_unmarked(marks, old marks, layout, Area { ..piece, north: y })
-
-    run = layout.run(piece, y)
-    marks.remove_range(run.start, run.end)
-  }
-}
-
-// Says that an area's cells have lost their marks, that the others have kept theirs, and that no
-// slot has gained one.
-spec fn is_unmarked(marks: Marks, before: Marks, layout: Layout, area: Area) -> Bool {
-  marks.capacity() == before.capacity()
-    and (every slot: Int {
-      if marks.is_marked(slot) { before.is_marked(slot) }
-    })
-    and every cell: Point {
-      if layout.area.has(cell) {
-        marks.is_marked(slot_of(cell, layout.side))
-          == (before.is_marked(slot_of(cell, layout.side)) and not area.has(cell))
-      }
-    }
-}

@@ -19,6 +19,7 @@ pub type Side = layout.Side
 pub type Reach = course.Reach
 pub type Request = gaps.Request
 pub type Correction = ring.Correction
+pub type State = ring.State
 pub type Patch = view.Patch
 pub type View = view.View
 pub type LevelCount = Int where 1 <= it <= 32
@@ -55,6 +56,9 @@ pub type Terrain {
       and ring.layout.side == @side
       and ring.area() == placement.window(@map, @course.centre, @side, level)
   }
+  claim every pub method {
+    @map == old @map and @side == old @side and @levels() == (old self).levels()
+  }
 
 // Makes `levels` windows of `side` by `side` cells, with nothing loaded. `map` is the ground that
 // there are heights for, and nothing outside it is ever requested.
@@ -90,6 +94,16 @@ pub fn Terrain.window(self, level: Level) -> Area {
   @rings[level].area()
 }
 
+// What one of a level's cells holds or is waiting for. The claims below are written in these terms.
+pub spec fn Terrain.state(self, level: Level, cell: Point) -> State {
+  if level < @levels() { @rings[level].state(cell) } else { :outside }
+}
+
+// Says whether a correction is here and hasn't been saved.
+pub spec fn Terrain.holds(self, correction: Correction) -> Bool {
+  @state(correction.level, correction.cell) == :corrected(correction.height)
+}
+
 // Follows the vehicle to a position, which may be any distance away, or off the map.
 //
 // If any corrected cells are about to leave, it first calls `save` once with all of them. By the
@@ -97,6 +111,14 @@ pub fn Terrain.window(self, level: Level) -> Area {
 // nothing moves, and the corrections stay here.
 pub fn Terrain.move_to<E>(edit self, position: Point, save: fn([Correction]) fails E) fails E {
   claim if fails { identical(self, old self) }
+  claim if succeeds { @position() == position }
+  claim if succeeds {
+    every level in 0..@levels() {
+      every cell: Point {
+        @state(level, cell) == (old self).state(level, cell).moved(@window(level).has(cell))
+      }
+    }
+  }
 
   next = @course.moved_to(position)
   if next.centre != @course.centre {
@@ -109,14 +131,22 @@ pub fn Terrain.move_to<E>(edit self, position: Point, save: fn([Correction]) fai
 }
 
 fn Terrain.corrections_leaving(self, centre: Point) -> List<Correction> {
+  claim every it: Correction { result.count_of(it) == Int(@is_leaving(it, centre)) }
+
   var corrections = List<Correction>()
   for level, ring in @rings {
-    for strip in ring.area().without(placement.window(@map, centre, @side, level)) {
-      ring.list_corrections(strip, edit corrections)
+    invariant every it: Correction {
+      corrections.count_of(it) == Int(it.level < level and @is_leaving(it, centre))
     }
+
+    ring.list_leaving(placement.window(@map, centre, @side, level), edit corrections)
   }
 
   corrections
+}
+
+spec fn Terrain.is_leaving(self, it: Correction, centre: Point) -> Bool {
+  @holds(it) and not placement.window(@map, centre, @side, it.level).has(it.cell)
 }
 
 fn place_windows(edit rings: [Ring], map: Area, centre: Point, side: Side) {
@@ -279,10 +309,29 @@ pub fn Terrain.unsaved(self) -> Int { @rings.sum(ring => ring.unsaved()) }
 // Terrain. If `save` fails, they all stay unsaved.
 pub fn Terrain.flush<E>(edit self, save: fn([Correction]) fails E) fails E {
   claim if fails { identical(self, old self) }
+  claim @position() == (old self).position()
+  claim if succeeds {
+    every level: Level {
+      every cell: Point { @state(level, cell) == (old self).state(level, cell).saved() }
+    }
+  }
 
-  var corrections = List<Correction>()
-  for ring in @rings { ring.list_corrections(ring.area(), edit corrections) }
-
+  corrections = @corrections()
   if not corrections.is_empty() { save(corrections) }
   for edit ring in @rings { ring.mark_saved() }
+}
+
+fn Terrain.corrections(self) -> List<Correction> {
+  claim every it: Correction { result.count_of(it) == Int(@holds(it)) }
+
+  var corrections = List<Correction>()
+  for level, ring in @rings {
+    invariant every it: Correction {
+      corrections.count_of(it) == Int(it.level < level and @holds(it))
+    }
+
+    ring.list_corrections(ring.area(), edit corrections)
+  }
+
+  corrections
 }
