@@ -54,13 +54,36 @@ type Bearing = underfoot | ahead | beside | behind
 // Returns a key that's lowest for the strip to read first: by bearing, then the nearest, and then
 // the coarsest, since that one can stand in for the others.
 pub fn Course.priority(self, level: Level, strip: Area) -> (Int, Int, Int) {
-  claim if not strip.is_empty() {
-    result.0 >= 0 and (result.0 == 0) == strip.has(@position.at_level(level))
-  }
+  claim result == @rank(level, strip)
 
   east = distance(@position.x, strip.west, strip.east, level)
   north = distance(@position.y, strip.south, strip.north, level)
   (Int(@bearing(east, north)), max(east.abs(), north.abs()), -level)
+}
+
+// What `priority` returns, in exact arithmetic.
+pub spec fn Course.rank(self, level: Level, strip: Area) -> (Int, Int, Int) {
+  opaque
+
+  claim result.0 >= 0
+  claim if not strip.is_empty() { (result.0 == 0) == strip.has(@position.at_level(level)) }
+
+  width = 1 << level
+  east = max(strip.west * width, min(@position.x, strip.east * width - 1)) - @position.x
+  north = max(strip.south * width, min(@position.y, strip.north * width - 1)) - @position.y
+  along = east * @heading.0 + north * @heading.1
+  across = (east * @heading.1 - north * @heading.0).abs()
+  bearing = if east == 0 and north == 0 {
+    0
+  } else if along >= across {
+    1
+  } else if along >= -across {
+    2
+  } else {
+    3
+  }
+
+  (bearing, max(east.abs(), north.abs()), -level)
 }
 
 // Returns the signed distance from a position to the nearest ground under a level's start..end.

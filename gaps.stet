@@ -131,16 +131,16 @@ pub fn Gaps.best_offer(self, course: Course, rival: Offer?) -> Offer? {
     or result is some(offer)
       and offer.level == @level
       and @is_offer(offer.strip)
-      and offer.priority == course.priority(@level, offer.strip)
+      and offer.priority == course.rank(@level, offer.strip)
   claim if rival is some(offer) { is_as_urgent(result, offer.priority) }
   claim every strip: Area {
-    if @is_offer(strip) { is_as_urgent(result, course.priority(@level, strip)) }
+    if @is_offer(strip) { is_as_urgent(result, course.rank(@level, strip)) }
   }
 
   var best = rival
   for at, gap in @list {
     invariant every earlier in @list[..at] {
-      if earlier.request is none { is_as_urgent(best, course.priority(@level, earlier.area)) }
+      if earlier.request is none { is_as_urgent(best, course.rank(@level, earlier.area)) }
     }
 
     if gap.request is none { consider(edit best, course, @level, gap.area) }
@@ -155,11 +155,11 @@ pub fn Gaps.best_offer(self, course: Course, rival: Offer?) -> Offer? {
   borders = @window.borders(@requested)
   for at, strip in borders {
     invariant every gap in @list {
-      if gap.request is none { is_as_urgent(best, course.priority(@level, gap.area)) }
+      if gap.request is none { is_as_urgent(best, course.rank(@level, gap.area)) }
     }
 
     invariant every earlier in borders[..at] {
-      if not earlier.is_empty() { is_as_urgent(best, course.priority(@level, earlier)) }
+      if not earlier.is_empty() { is_as_urgent(best, course.rank(@level, earlier)) }
     }
 
     if not strip.is_empty() { consider(edit best, course, @level, strip) }

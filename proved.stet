@@ -85,3 +85,13 @@ pub fn flush_and_save(edit ground: Terrain, edit disk: Disk) {
 
   ground.flush(corrections => disk.save(corrections))
 }
+
+pub data ReadFailed {}
+
+// This has load_missing's claims proved for a read that may fail, or give any number of heights.
+pub fn load_from(edit ground: Terrain, heights: [i32], failing_level: Int) {
+  ground.load_missing((request, edit strip) => {
+    if request.level == failing_level { fail ReadFailed {} }
+    strip.extend(heights)
+  })
+}

@@ -30,6 +30,11 @@ pub type Ring {
     }
   }
   claim every method { @level == old @level and @layout.side == old @layout.side }
+  claim every method {
+    every request: Request {
+      if (old @gaps).is_past(request) { @gaps.is_past(request) }
+    }
+  }
   claim every method except [move_to] { @layout == old @layout }
 
 // The window starts out empty.
@@ -52,6 +57,8 @@ pub spec fn Ring.state(self, cell: Point) -> State {
 
   claim result.height() == @get(cell)
   claim (result is :outside) == not @area().has(cell)
+  claim (result is :missing) == (@gaps.status(cell) is :missing)
+  claim if result is :asked(request) { request.level == @level and request.area.has(cell) }
 
   match @gaps.status(cell) {
     :outside => :outside
@@ -115,6 +122,9 @@ pub spec fn Ring.is_moved(self, before: Ring, area: Area) -> Bool {
   @level == before.level
     and @layout.side == before.layout.side
     and @area() == area
+    and (every request: Request {
+      if before.gaps.is_past(request) { @gaps.is_past(request) }
+    })
     and every cell: Point { @state(cell) == before.state(cell).moved(area.has(cell)) }
 }
 

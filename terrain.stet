@@ -59,6 +59,27 @@ pub type Terrain {
   claim every pub method {
     @map == old @map and @side == old @side and @levels() == (old self).levels()
   }
+  claim every pub method {
+    every request: Request {
+      if (old self).is_past(request) { @is_past(request) }
+    }
+  }
+
+  // No cell starts to wait for an old request, so an answer is never older than its cells.
+  claim every pub method {
+    every request: Request {
+      every cell: Point {
+        if (old self).is_past(request) and @state(request.level, cell) == :asked(request) {
+          (old self).state(request.level, cell) == :asked(request)
+        }
+      }
+    }
+  }
+
+  // Only these three can touch a correction.
+  claim every pub method except [move_to, flush, correct] {
+    every it: Correction { @holds(it) == (old self).holds(it) }
+  }
 
 // Makes `levels` windows of `side` by `side` cells, with nothing loaded. `map` is the ground that
 // there are heights for, and nothing outside it is ever requested.
@@ -73,6 +94,20 @@ pub fn Terrain.new(
   lead: Reach? = none,
   slack: Reach? = none,
 ) -> Terrain fails Problem {
+  claim fails == (map.is_empty() or 2 * ((lead else (side / 4)) + (slack else (side / 32))) >= side)
+  claim if succeeds {
+    result.map == map
+      and result.side == side
+      and result.levels() == levels
+      and result.position() == start
+  }
+
+  claim if succeeds {
+    every level: Level {
+      every cell: Point { result.state(level, cell) is :outside | :missing }
+    }
+  }
+
   if map.is_empty() { fail :empty_map }
   start_course = Course(start, lead else (side / 4), slack else (side / 32))
   if 2 * (start_course.lead + start_course.slack) >= side { fail :too_far_off_centre }
@@ -102,6 +137,11 @@ pub spec fn Terrain.state(self, level: Level, cell: Point) -> State {
 // Says whether a correction is here and hasn't been saved.
 pub spec fn Terrain.holds(self, correction: Correction) -> Bool {
   @state(correction.level, correction.cell) == :corrected(correction.height)
+}
+
+// Says whether it's too late for `next_request` to return this one.
+pub spec fn Terrain.is_past(self, request: Request) -> Bool {
+  request.level < @levels() and @rings[request.level].gaps.is_past(request)
 }
 
 // Follows the vehicle to a position, which may be any distance away, or off the map.
@@ -171,6 +211,33 @@ fn place_windows(edit rings: [Ring], map: Area, centre: Point, side: Side) {
 // Each request has to end with `load` or `retry`, which may come in any order and after any number
 // of moves.
 pub fn Terrain.next_request(edit self) -> Request? {
+  // It only asks for missing cells, and only returns none if there are none.
+  claim every level: Level {
+    every cell: Point {
+      spec was = (old self).state(level, cell)
+      if result is some(request) and request.level == level and request.area.has(cell) {
+        was is :missing and @state(level, cell) == :asked(request)
+      } else {
+        @state(level, cell) == was and (result is not none or was is not :missing)
+      }
+    }
+  }
+
+  // No request is empty, or is made twice.
+  claim if result is some(request) {
+    request.level < @levels()
+      and not request.area.is_empty()
+      and @is_past(request)
+      and not (old self).is_past(request)
+  }
+
+  // Ground under the vehicle never waits for other ground.
+  claim every level: Level {
+    if (old self).state(level, @position().at_level(level)) is :missing {
+      result is some(request) and request.area.has(@position().at_level(request.level))
+    }
+  }
+
   for level, edit ring in @rings { ring.put_on_offer(@course.position.at_level(level)) }
   chosen = try @most_urgent()
   @rings[chosen.level].request(chosen.strip)
@@ -179,6 +246,19 @@ pub fn Terrain.next_request(edit self) -> Request? {
 fn Terrain.most_urgent(self) -> Offer? {
   claim every level in 0..@levels() { @is_best_of(result, level) }
   claim @is_offered(result)
+  claim every level in 0..@levels() {
+    if result is none {
+      every cell: Point { @rings[level].gaps.status(cell) is not :missing }
+    }
+  } by {
+    if result is none { gaps.missing_cells_bring_offers(@rings[level].gaps) }
+  }
+
+  claim every level in 0..@levels() {
+    if @rings[level].gaps.is_on_offer(@position().at_level(level)) {
+      result is some(offer) and offer.strip.has(@position().at_level(offer.level))
+    }
+  }
 
   var best: Offer? = none
   for level, ring in @rings {
@@ -195,7 +275,7 @@ spec fn Terrain.is_offered(self, best: Offer?) -> Bool {
   if best is some(offer) {
     offer.level < @levels()
       and @rings[offer.level].gaps.is_offer(offer.strip)
-      and offer.priority == @course.priority(offer.level, offer.strip)
+      and offer.priority == @course.rank(offer.level, offer.strip)
   } else {
     true
   }
@@ -203,9 +283,7 @@ spec fn Terrain.is_offered(self, best: Offer?) -> Bool {
 
 spec fn Terrain.is_best_of(self, best: Offer?, level: Level) -> Bool {
   every strip: Area {
-    if @rings[level].gaps.is_offer(strip) {
-      gaps.is_as_urgent(best, @course.priority(level, strip))
-    }
+    if @rings[level].gaps.is_offer(strip) { gaps.is_as_urgent(best, @course.rank(level, strip)) }
   }
 }
 
@@ -213,6 +291,19 @@ spec fn Terrain.is_best_of(self, best: Offer?, level: Level) -> Bool {
 // Cells that have left the window since the request are ignored, and so is a second answer.
 pub fn Terrain.load(edit self, request: Request, heights: [i32]) fails Problem {
   require request.level < @levels()
+  claim fails == (heights.size != request.area.cell_count())
+  claim if fails { identical(self, old self) }
+  claim every level: Level {
+    every cell: Point {
+      spec was = (old self).state(level, cell)
+      @state(level, cell)
+        == if succeeds and was == :asked(request) {
+          :loaded(ring.height_of(cell, request.area, heights))
+        } else {
+          was
+        }
+    }
+  }
 
   expected = request.area.cell_count()
   if heights.size != expected { fail :wrong_size(expected, heights.size) }
@@ -222,6 +313,12 @@ pub fn Terrain.load(edit self, request: Request, heights: [i32]) fails Problem {
 // Gives up on a request, so that `next_request` offers its cells again.
 pub fn Terrain.retry(edit self, request: Request) {
   require request.level < @levels()
+  claim every level: Level {
+    every cell: Point {
+      spec was = (old self).state(level, cell)
+      @state(level, cell) == if was == :asked(request) { :missing } else { was }
+    }
+  }
 
   @rings[request.level].retry(request)
 }
@@ -230,8 +327,27 @@ pub fn Terrain.retry(edit self, request: Request) {
 // to add the strip's heights to. After a failure, that strip and the rest can be requested again.
 pub fn Terrain.load_missing<E>(edit self, read: fn(Request, edit List<i32>) fails E)
     fails E | Problem {
+  // Nothing is left waiting for a request that the caller doesn't have.
+  claim every level: Level {
+    every cell: Point {
+      spec now = @state(level, cell)
+      if (old self).state(level, cell) is :missing {
+        now is :loaded(_) or fails and now is :missing
+      } else {
+        now == (old self).state(level, cell)
+      }
+    }
+  }
+
   var heights = List<i32>()
   while @next_request() is some(request) {
+    invariant every level: Level {
+      every cell: Point {
+        spec was = (old self).state(level, cell)
+        @state(level, cell) == was or was is :missing and @state(level, cell) is :loaded(_)
+      }
+    }
+
     heights.clear()
     {
       read(request, edit heights)
@@ -244,7 +360,15 @@ pub fn Terrain.load_missing<E>(edit self, read: fn(Request, edit List<i32>) fail
 }
 
 // Says whether every cell of every window is loaded.
-pub fn Terrain.is_loaded(self) -> Bool { @rings.all(ring => ring.gaps.is_empty()) }
+pub fn Terrain.is_loaded(self) -> Bool {
+  claim if result {
+    every level: Level {
+      every cell: Point { @state(level, cell) is :outside | :loaded(_) | :corrected(_) }
+    }
+  }
+
+  @rings.all(ring => ring.gaps.is_empty())
+}
 
 // Returns the height at a point from the finest level that's loaded there, or none if no level is.
 pub fn Terrain.height_at(self, point: Point) -> Sample? {
@@ -269,7 +393,7 @@ pub fn Terrain.height_at(self, point: Point) -> Sample? {
 }
 
 spec fn Terrain.loaded_at(self, point: Point, level: Level) -> i32? {
-  @rings[level].get(point.at_level(level))
+  @state(level, point.at_level(level)).height()
 }
 
 // Returns the cells that cover an area, from the finest level that has all of them loaded. It's
@@ -296,6 +420,17 @@ pub fn Terrain.patch_at_level(self, ground: Area, level: Level) -> Patch? {
 // at once, and it's handed back for saving when the cell leaves.
 pub fn Terrain.correct(edit self, point: Point, height: i32, level: Level = 0) fails Problem {
   require level < @levels()
+  claim succeeds == (@map.has(point) and (old self).loaded_at(point, level) is not none)
+  claim every other: Level {
+    every cell: Point {
+      @state(other, cell)
+        == if succeeds and other == level and cell == point.at_level(level) {
+          :corrected(height)
+        } else {
+          (old self).state(other, cell)
+        }
+    }
+  }
 
   if not @map.has(point) or not @rings[level].correct(point.at_level(level), height) {
     fail :not_loaded
