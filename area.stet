@@ -29,6 +29,8 @@ pub fn Area.rows(self) -> Int { @north - @south }
 
 pub fn Area.cell_count(self) -> Int { @columns() * @rows() }
 
+internal spec fn Area.south_west(self) -> Point { Point { x: @west, y: @south } }
+
 pub fn Area.is_empty(self) -> Bool { @west == @east or @south == @north }
 
 pub fn Area.has(self, point: Point) -> Bool {
@@ -39,7 +41,7 @@ pub fn Area.encloses(self, inner: Area) -> Bool {
   @west <= inner.west and inner.east <= @east and @south <= inner.south and inner.north <= @north
 }
 
-pub spec fn Area.overlaps(self, other: Area) -> Bool {
+internal spec fn Area.overlaps(self, other: Area) -> Bool {
   max(@west, other.west) < min(@east, other.east)
     and max(@south, other.south) < min(@north, other.north)
 }
@@ -47,6 +49,15 @@ pub spec fn Area.overlaps(self, other: Area) -> Bool {
 // Returns the cells of a level that cover this area of level 0.
 pub fn Area.at_level(self, level: Level) -> Area {
   require not @is_empty()
+  claim not result.is_empty()
+  claim every cell: Point {
+    spec width = 1 << level
+    result.has(cell)
+      == (@west < (cell.x + 1) * width
+        and cell.x * width < @east
+        and @south < (cell.y + 1) * width
+        and cell.y * width < @north)
+  }
 
   Area {
     west: @west >> level,

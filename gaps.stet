@@ -102,6 +102,22 @@ pub fn Gaps.is_all_loaded(self, cells: Area) -> Bool {
     }
   }
 
+  claim if not result and not cells.is_empty() {
+    any cell: Point { cells.has(cell) and not @is_loaded(cell) }
+  } by {
+    if not cells.is_empty() {
+      prove if not @requested.encloses(cells) {
+        not @is_loaded(cells.south_west())
+          or not @is_loaded(Point { x: cells.east - 1, y: cells.north - 1 })
+      }
+
+      prove every gap in @list {
+        spec shared = gap.area.within(cells)
+        shared.is_empty() or cells.has(shared.south_west()) and not @is_loaded(shared.south_west())
+      }
+    }
+  }
+
   @requested.encloses(cells) and @list.all(gap => gap.area.within(cells).is_empty())
 }
 

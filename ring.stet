@@ -99,7 +99,29 @@ inline fn Ring.loaded_slot(self, cell: Point) -> Size? {
 
 // Returns views of some cells, if all of them are loaded.
 pub fn Ring.patch(self, cells: Area) -> Patch? {
+  require not cells.is_empty()
+  claim (result is not none) == @has_all(cells)
+  claim if result is some(patch) {
+    patch.level == @level and patch.area == cells and patch.is_tiled() and @is_shown_by(patch)
+  }
+
   if @gaps.is_all_loaded(cells) { view.patch(@level, cells, @layout, @heights) } else { none }
+}
+
+pub spec fn Ring.has_all(self, cells: Area) -> Bool {
+  every cell: Point {
+    if cells.has(cell) { @state(cell).height() is not none }
+  }
+}
+
+pub spec fn Ring.is_shown_by(self, patch: Patch) -> Bool {
+  every view in patch.views() {
+    every cell: Point {
+      if view.area.has(cell) {
+        view.height(cell) is some(height) and @state(cell).height() == height
+      }
+    }
+  }
 }
 
 // Moves the window, and forgets the cells that leave it. Their corrections have to be saved first.

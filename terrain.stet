@@ -400,6 +400,8 @@ spec fn Terrain.loaded_at(self, point: Point, level: Level) -> i32? {
 // none if no level does, or if the area is empty or reaches off the map.
 pub fn Terrain.patch(self, ground: Area) -> Patch? {
   claim never allocates
+  claim if result is some(patch) { @is_patch_of(patch, ground) }
+  claim every level in 0..(result?.level else @levels()) { not @has_all(ground, level) }
 
   for level in 0..@rings.size {
     if @patch_at_level(ground, level) is some(patch) { return patch }
@@ -411,9 +413,25 @@ pub fn Terrain.patch(self, ground: Area) -> Patch? {
 // Like `patch`, but looks at just one level.
 pub fn Terrain.patch_at_level(self, ground: Area, level: Level) -> Patch? {
   require level < @levels()
+  claim (result is not none) == @has_all(ground, level)
+  claim if result is some(patch) { patch.level == level and @is_patch_of(patch, ground) }
 
   if ground.is_empty() or not @map.encloses(ground) { return none }
   @rings[level].patch(ground.at_level(level))
+}
+
+// Says whether some ground is on the map, and all of it is loaded on a level.
+spec fn Terrain.has_all(self, ground: Area, level: Level) -> Bool {
+  not ground.is_empty() and @map.encloses(ground) and @rings[level].has_all(ground.at_level(level))
+}
+
+// Says that a patch's views have each cell that covers some ground once, with that cell's height.
+spec fn Terrain.is_patch_of(self, patch: Patch, ground: Area) -> Bool {
+  patch.level < @levels()
+    and @has_all(ground, patch.level)
+    and patch.area == ground.at_level(patch.level)
+    and patch.is_tiled()
+    and @rings[patch.level].is_shown_by(patch)
 }
 
 // Changes the height of the cell that has a point in it, on one level only. Queries see the change
