@@ -86,8 +86,6 @@ pub proof fn missing_cells_bring_offers(gaps: Gaps) {
   prove every strip in gaps.window.borders(gaps.requested) { not gaps.is_offer(strip) }
 }
 
-pub fn Gaps.is_empty(self) -> Bool { not @has_unrequested() and @list.is_empty() }
-
 fn Gaps.has_unrequested(self) -> Bool { @requested != @window and not @window.is_empty() }
 
 pub inline fn Gaps.is_loaded(self, cell: Point) -> Bool {

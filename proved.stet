@@ -51,6 +51,7 @@ fn Disk.save(edit self, corrections: [Correction]) {
 pub fn move_and_save(edit ground: Terrain, position: Point, edit disk: Disk) {
   claim if fails { identical(ground, old ground) }
   claim disk.calls <= old disk.calls + 1
+  claim if succeeds { ground.position() == position }
 
   // A move only fails if its save does.
   claim fails == (disk.calls > old disk.calls and disk.saved == old disk.saved)

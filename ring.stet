@@ -108,6 +108,12 @@ pub fn Ring.patch(self, cells: Area) -> Patch? {
   if @gaps.is_all_loaded(cells) { view.patch(@level, cells, @layout, @heights) } else { none }
 }
 
+pub fn Ring.is_loaded(self) -> Bool {
+  claim result == @has_all(@area())
+
+  @area().is_empty() or @gaps.is_all_loaded(@area())
+}
+
 pub spec fn Ring.has_all(self, cells: Area) -> Bool {
   every cell: Point {
     if cells.has(cell) { @state(cell).height() is not none }
@@ -302,4 +308,11 @@ pub fn Ring.correct(edit self, cell: Point, height: i32) -> Bool {
   true
 }
 
-pub fn Ring.unsaved(self) -> Size { @corrected.count }
+pub fn Ring.unsaved(self) -> Size {
+  claim if result == 0 {
+    every cell: Point { @state(cell) is not :corrected(_) }
+  }
+
+  proof if @corrected.count == 0 { none_counted(@corrected) }
+  @corrected.count
+}

@@ -361,13 +361,9 @@ pub fn Terrain.load_missing<E>(edit self, read: fn(Request, edit List<i32>) fail
 
 // Says whether every cell of every window is loaded.
 pub fn Terrain.is_loaded(self) -> Bool {
-  claim if result {
-    every level: Level {
-      every cell: Point { @state(level, cell) is :outside | :loaded(_) | :corrected(_) }
-    }
-  }
+  claim result == every level in 0..@levels() { @rings[level].has_all(@window(level)) }
 
-  @rings.all(ring => ring.gaps.is_empty())
+  @rings.all(ring => ring.is_loaded())
 }
 
 // Returns the height at a point from the finest level that's loaded there, or none if no level is.
@@ -456,7 +452,14 @@ pub fn Terrain.correct(edit self, point: Point, height: i32, level: Level = 0) f
 }
 
 // Counts the corrected cells that haven't been saved.
-pub fn Terrain.unsaved(self) -> Int { @rings.sum(ring => ring.unsaved()) }
+pub fn Terrain.unsaved(self) -> Int {
+  // A caller who sees zero can skip the flush.
+  claim if result == 0 {
+    every it: Correction { not @holds(it) }
+  }
+
+  @rings.sum(ring => ring.unsaved())
+}
 
 // Calls `save` once with every unsaved correction, if there are any. Call this before you drop the
 // Terrain. If `save` fails, they all stay unsaved.
