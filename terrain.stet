@@ -64,6 +64,7 @@ pub type Terrain {
       if (old self).is_past(request) { @is_past(request) }
     }
   }
+  claim every pub method except [move_to] { @course == old @course }
 
   // No cell starts to wait for an old request, so an answer is never older than its cells.
   claim every pub method {
@@ -99,7 +100,7 @@ pub fn Terrain.new(
     result.map == map
       and result.side == side
       and result.levels() == levels
-      and result.position() == start
+      and result.course == Course(start, lead else (side / 4), slack else (side / 32))
   }
 
   claim if succeeds {
@@ -151,7 +152,10 @@ pub spec fn Terrain.is_past(self, request: Request) -> Bool {
 // nothing moves, and the corrections stay here.
 pub fn Terrain.move_to<E>(edit self, position: Point, save: fn([Correction]) fails E) fails E {
   claim if fails { identical(self, old self) }
-  claim if succeeds { @position() == position }
+  claim if succeeds {
+    @position() == position and @course == (old @course).moved_to(position)
+  }
+
   claim if succeeds {
     every level in 0..@levels() {
       every cell: Point {
@@ -465,7 +469,6 @@ pub fn Terrain.unsaved(self) -> Int {
 // Terrain. If `save` fails, they all stay unsaved.
 pub fn Terrain.flush<E>(edit self, save: fn([Correction]) fails E) fails E {
   claim if fails { identical(self, old self) }
-  claim @position() == (old self).position()
   claim if succeeds {
     every level: Level {
       every cell: Point { @state(level, cell) == (old self).state(level, cell).saved() }
