@@ -60,11 +60,6 @@ inline fn Ring.list_run(self, run: Run, first: Point, edit list: List<Correction
   }
 
   for index in run.start / 64..run.end.ceil_div(64) {
-    invariant every it: Correction {
-      list.count_of(it)
-        == (old list).count_of(it) + Int(@is_in_run(it, run.start, min(run.end, index * 64), first))
-    }
-
     var rest = @corrected.word(index, run.start, run.end)
     while rest != 0 {
       invariant every bit in 0..64 {

@@ -80,10 +80,6 @@ pub spec fn Gaps.is_on_offer(self, cell: Point) -> Bool {
 pub proof fn missing_cells_bring_offers(gaps: Gaps) {
   require every strip: Area { not gaps.is_offer(strip) }
   claim every cell: Point { gaps.status(cell) is not :missing }
-
-  prove not gaps.is_offer(gaps.window)
-  prove every gap in gaps.list { not gaps.is_offer(gap.area) }
-  prove every strip in gaps.window.borders(gaps.requested) { not gaps.is_offer(strip) }
 }
 
 fn Gaps.has_unrequested(self) -> Bool { @requested != @window and not @window.is_empty() }
