@@ -132,21 +132,22 @@ pub spec fn Ring.is_shown_by(self, patch: Patch) -> Bool {
 
 // Moves the window, and forgets the cells that leave it. Their corrections have to be saved first.
 pub fn Ring.move_to(edit self, area: Area) {
-  claim @heights == old @heights and @area() == area
+  claim @heights == old @heights and @is_moved(old self, area)
 
   // A cell that stays keeps its height, and one that's new to the window has none.
   claim every cell: Point {
     @get(cell) == if area.has(cell) { (old self).get(cell) } else { none }
   }
 
-  claim every cell: Point { @state(cell) == (old self).state(cell).moved(area.has(cell)) }
-
+  if area == @area() { return }
   unmark_outside(edit @corrected, @layout, area)
   @layout = Layout(@layout.side, area)
   @gaps.move_to(area)
 }
 
 pub spec fn Ring.is_moved(self, before: Ring, area: Area) -> Bool {
+  opaque
+
   @level == before.level
     and @layout.side == before.layout.side
     and @area() == area

@@ -204,8 +204,7 @@ fn place_windows(edit rings: [Ring], map: Area, centre: Point, side: Side) {
       rings[finer].is_moved((old rings)[finer], placement.window(map, centre, side, finer))
     }
 
-    window = placement.window(map, centre, side, level)
-    if window != ring.area() { ring.move_to(window) }
+    ring.move_to(placement.window(map, centre, side, level))
   }
 }
 
