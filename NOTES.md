@@ -19,11 +19,13 @@
    never shifted.
 6. The vehicle is inside every window, and each window is inside the next coarser one.
 7. The views of an area, at most four, show each of its cells once and show no others.
+8. If the ground under the vehicle is missing, it's requested before any other.
 
 ## Other rules
 - For the order of requests, the direction of travel is that of the last move that went anywhere.
   Ahead and behind each take in 45° to either side. Within a direction the nearest strip goes first,
   and then the coarsest.
+- If the vehicle is in a corner of the new ground, that corner comes with the northern or southern strip.
 - Moves with no request between them add up, to at most four new strips for each level.
 - The vehicle may leave the map. The windows are cut off at its edge, and may be empty.
 - A point off the map has no height, even where a coarse cell reaches over the edge. An area that's

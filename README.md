@@ -68,9 +68,10 @@ demo/main.stet drives across a pit, draws the levels and reads an area through i
   and behind it.
 - **Wavering.** Make `slack` at least twice as wide as a parked vehicle's position wavers, since each
   step also swings the lead. Within `slack / 2` cells of the start, wavering loads nothing. After a
-  drive, wavering over up to `slack / 2` cells, and no more than `lead`, may move the windows at first,
-  but loads nothing more once it has crossed its range and come back. One cell more can make requests
-  at every step: with the default slack for a side of 256, the limit is 4 cells.
+  drive, the centre may be out of place already, so the first waverings can move the windows. That
+  stops once the position has gone from one end of its range to the other and straight back, if the
+  range is at most `slack / 2` and at most `lead`. One cell more than `slack / 2` can make requests at
+  every step. With the default slack for a side of 256, the limit is 4 cells.
 - **Your part.** Once `save` returns, a new read of those cells has to give the corrected heights.
   End each request with `load` or `retry`, on the Terrain that made it.
 
@@ -93,33 +94,57 @@ They vary by up to a factor of two between runs.
 
 ## What's proved
 
-For one level's window:
-- After a move, a cell that stays has the height that it had, a cell that's new has none, and nothing
-  in the array has been shifted. No two cells share a slot.
-- An answer never changes a height that's loaded or corrected, and each height that it adds is the
-  answer's height for that very cell.
-- A correction is accepted exactly when its cell is loaded, and changes no other cell.
-- The at most four pieces of an area have each of its cells once, and a view of a piece shows those
-  cells' own slots.
+These hold for any side and number of levels, after any sequence of calls. The claims are in
+terrain.stet, proved.stet and wavering.stet.
 
-For the whole:
+**Corrections**
+- `correct` is accepted exactly when its point is on the map and its cell is loaded. That cell is then
+  unsaved, whatever height it had, and no other cell changes.
+- A move hands `save` just the unsaved corrections that leave, and a flush hands it all of them, each
+  once and with its last height. No call but these and `correct` changes or drops a correction.
+- `save` is called at most once, and never with an empty list. If it fails, nothing changes.
+- If `unsaved()` is zero, there's nothing to save.
+
+**Queries**
 - `height_at` answers from the finest level that has the point loaded, and is none only if no level
   has it or it's off the map.
+- `patch` answers from the finest level that has all of the area loaded, and `patch_at_level` from
+  the one you name. They're none only if there's no such level, or the area is empty or off the map.
+- A patch has one to four views, which show each cell that covers the area once, with that cell's own
+  height, and show no others.
 - `height_at` and `patch` never allocate.
-- A move or a flush whose save fails changes nothing. This is proved for one sample `save`.
-- The rule that places the windows keeps a vehicle that's on the map inside the finest, and each
-  window inside the next.
+- `is_loaded()` is true exactly when every cell of every window has a height.
+
+**Moves and requests**
+- Each window is the square around the centre, cut off at the map's edge. A vehicle that's on the map
+  is inside every window, and each window is inside the next.
+- After a move, a cell that stays is as it was, and one that's new is missing. A ring's move shifts
+  nothing in its array, and no two cells share a slot.
+- `next_request` asks only for missing cells, and is none only if there are none. If the cell under the
+  vehicle is missing on any level, it asks for such a cell.
+- An answer of the right size loads just the cells that have waited for it since it was requested, each
+  with its own height. So a late or repeated one can't undo a correction, even one that has been saved.
+  `retry` makes just those cells missing again.
+- `load_missing` loads every missing cell, and if it fails, the rest are still missing.
+- The centre stays put within the two limits under Wavering, above.
+
+**Where the proofs stop**
+- What's said of `save` and of `load_missing` is proved for the sample closures in proved.stet, which
+  may succeed or fail. Stet can't prove it for every closure at once. It also proves bench/ and demo/,
+  and its notes on "empty" claims and on code that isn't built are about what those leave unused.
+- The proofs end at your closures. They don't say that you stored a correction, read the right strip, or
+  flushed before dropping the Terrain.
+- They're about calls that return. Indexes, arithmetic and a caller's mistakes, such as a level that
+  doesn't exist or a row outside its view, are checked at run time, and panic.
 
 ## What's only tested
 
-These are tested, mostly by random drives with late answers and failed saves, beside a plain model
-(tests/model.tests):
-- Every correction is handed back, once and with its last height, before its slot is reused.
-- The requests cover the uncovered ground exactly, and an answer does load the cells that wait for it.
-- An answer that was read before a correction was saved can't bring the old height back.
-- `patch` picks the finest level, and puts its views together from the right pieces.
-- Each move applies the placing rule to every level.
-- The lead, the slack and the order of requests.
+- That the centre leads the vehicle and swings round after a turn. Only its distance from the vehicle
+  is proved.
+- That strips ahead come before those beside and behind. The strip that ranks best is proved to be
+  chosen, but the rank and the direction of travel are only tested.
+- That wavering beyond the limit can keep moving the windows.
+- That moves with no request between them add up to a few strips.
+- The order of a patch's views, and the exact count that `unsaved()` gives.
 
-Indexes, arithmetic and a caller's mistakes, such as a level that doesn't exist or a row outside its
-view, are checked at run time, and panic.
+tests/model.tests also runs random drives, with late answers and failed saves, beside a plain model.
