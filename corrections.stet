@@ -130,10 +130,7 @@ fn unmark(edit marks: Marks, layout: Layout, area: Area) {
   require layout.area.encloses(area)
   claim is_unmarked(marks, old marks, layout, area)
 
-  if marks.count == 0 {
-    proof none_counted(marks)
-    return
-  }
+  if marks.count == 0 { return }
 
   for piece in layout.pieces(area) { unmark_piece(edit marks, layout, piece) }
 }
