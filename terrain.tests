@@ -364,6 +364,20 @@ test "many moves with no reads between them add up to two strips" {
   expect strips(terrain.requests()) == [(0, box(32, -12, 72, 32)), (0, box(8, 32, 72, 52))]
 }
 
+test "strips that are given up all through a drive don't pile up" {
+  var terrain = Terrain(mine, at(0, 0), 64, 1, lead: 0, slack: 0)
+  terrain.answer_all()
+  for step in 1..=20 {
+    terrain.drive(2 * step, step)
+    for request in terrain.requests() { terrain.retry(request) }
+  }
+
+  requests = terrain.requests()
+  expect requests.size == 2
+  for request in requests { terrain.answer(request) }
+  expect terrain.is_loaded()
+}
+
 test "the most levels work at the furthest corners of the largest map" {
   far = area.max_coordinate
   var terrain = Terrain(box(-far, -far, far, far), at(far, far), 8, 32)
