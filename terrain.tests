@@ -1,3 +1,5 @@
+import random
+
 const mine = Area { west: -1000, south: -1000, east: 1000, north: 1000 }
 
 fn at(x: Coordinate, y: Coordinate) -> Point { Point { x, y } }
@@ -375,6 +377,31 @@ test "strips that are given up all through a drive don't pile up" {
   requests = terrain.requests()
   expect requests.size == 2
   for request in requests { terrain.answer(request) }
+  expect terrain.is_loaded()
+}
+
+type Hop = Int where -9 <= it <= 9
+
+test "however long reads fail, a level has at most four old strips and four new ones" (
+  speed: (Hop, Hop),
+  swerves: [(Hop, Hop); 30],
+  was_loaded: Bool,
+  seed: u64,
+) {
+  var terrain = Terrain(mine, at(0, 0), 40, 3), rng = random.new(seed)
+  if was_loaded { terrain.answer_all() }
+  for (east, north) in swerves {
+    terrain.drive(terrain.position().x + speed.0 + east, terrain.position().y + speed.1 + north)
+    var requests = terrain.requests()
+    for level in 0..3 {
+      expect requests.count(request => request.level == level) <= 8
+    }
+
+    rng.shuffle(edit requests)
+    for request in requests { terrain.retry(request) }
+  }
+
+  terrain.answer_all()
   expect terrain.is_loaded()
 }
 
