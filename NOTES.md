@@ -27,6 +27,8 @@
   and then the coarsest.
 - If the vehicle is in a corner of the new ground, that corner comes with the northern or southern strip.
 - Moves with no request between them add up, to at most four new strips for each level.
+- Strips that were given up are merged into at most four for each level, unless a strip that's loaded
+  or still out lies beyond them. They're never merged with new ground.
 - The vehicle may leave the map. The windows are cut off at its edge, and may be empty.
 - A point off the map has no height, even where a coarse cell reaches over the edge. An area that's
   empty or partly off the map has no patch.

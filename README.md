@@ -78,8 +78,11 @@ demo/main.stet drives across a pit, draws the levels and reads an area through i
 ## Memory and speed
 
 The windows take 4⅛ bytes a cell, allocated at the start. A read needs a buffer for its strip, which
-at first is a whole window, and a save needs a list of its corrections. Queries look through their
-level's unanswered requests, so don't keep hundreds of those out.
+at first is a whole window, and a save needs a list of its corrections.
+
+If you read in the background, limit how many requests are out at once, say to eight. Queries and
+`next_request` look through every strip that hasn't arrived, and strips that are out can't be merged.
+So with no limit, reads that keep timing out can add up to over a thousand strips.
 
 bench/main.stet gave these times on a shared x86-64 server, with eight levels of 1024 by 1024 (33 MiB).
 They vary by up to a factor of two between runs.
@@ -144,7 +147,7 @@ terrain.stet, proved.stet and wavering.stet.
 - That strips ahead come before those beside and behind. The strip that ranks best is proved to be
   chosen, but the rank and the direction of travel are only tested.
 - That wavering beyond the limit can keep moving the windows.
-- That moves with no request between them add up to a few strips.
+- That moves with no request between them add up to a few strips, and so do requests that are given up.
 - The order of a patch's views, and the exact count that `unsaved()` gives.
 
 tests/model.tests also runs random drives, with late answers and failed saves, beside a plain model.

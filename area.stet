@@ -101,6 +101,21 @@ pub fn Area.without(self, other: Area) -> [Area; 4] {
   ]
 }
 
+// Returns what's left without a strip, if that strip runs along one whole edge.
+internal fn Area.without_edge(self, strip: Area) -> Area? {
+  claim if result is some(rest) {
+    @encloses(rest)
+      and every point: Point { rest.has(point) == (@has(point) and not strip.has(point)) }
+  }
+
+  if not @encloses(strip) { return none }
+  if strip == Area { ..self, east: strip.east } { return Area { ..self, west: strip.east } }
+  if strip == Area { ..self, west: strip.west } { return Area { ..self, east: strip.west } }
+  if strip == Area { ..self, north: strip.north } { return Area { ..self, south: strip.north } }
+  if strip == Area { ..self, south: strip.south } { return Area { ..self, north: strip.south } }
+  none
+}
+
 // Returns the strips from each edge of `inner` out to this area's own. They leave out the corners.
 pub fn Area.borders(self, inner: Area) -> [Area; 4] {
   require @encloses(inner)

@@ -7,8 +7,9 @@ pub type Request { pub readonly level: Level, pub readonly area: Area, ticket: I
 
 // A strip that hasn't arrived. It has no request until it's asked for, or if that was given up.
 //
-// It shrinks as its cells leave the window, and never grows. So an answer can only fill cells that
-// have been waiting since it was asked for, and none of those can have been corrected since.
+// While it has a request, it only shrinks, as its cells leave the window. So an answer can only
+// fill cells that have been waiting since it was asked for, and none of those can have been
+// corrected.
 type Gap { area: Area, request: Request? }
 
 // Every cell of `requested` is either loaded or in one gap, and nobody has asked for the rest of
@@ -262,7 +263,54 @@ pub fn Gaps.reopen(edit self, request: Request) {
     @status(cell) == if was == :asked(request) { :missing } else { was }
   }
 
-  if @find(request) is some(index) { @list[index].request = none }
+  index = @find(request) else return
+  @list[index].request = none
+  @merge_outer_gaps()
+}
+
+// Cuts the gaps that have no request and lie around the rest of `requested` into at most four.
+// Otherwise each move would add more for as long as reads fail. New ground is kept out of them, so
+// that a place that can't be read doesn't hold it up.
+fn Gaps.merge_outer_gaps(edit self) {
+  claim @window == old @window
+  claim every cell: Point { @status(cell) == (old self).status(cell) }
+
+  outer = @requested
+  while @remove_edge() {
+    invariant @window == old @window and outer.encloses(@requested)
+    invariant every cell: Point { @status(cell) == (old self).status(cell) }
+  }
+
+  @widen(outer)
+}
+
+// Takes a gap that has no request off an edge of `requested`, or returns false if there's none.
+fn Gaps.remove_edge(edit self) -> Bool {
+  claim @window == old @window and (old @requested).encloses(@requested)
+  claim every cell: Point { @status(cell) == (old self).status(cell) }
+
+  for index, gap in @list {
+    if gap.request is none and @requested.without_edge(gap.area) is some(rest) {
+      @requested = rest
+      _ = @list.remove(index)
+      return true
+    }
+  }
+
+  false
+}
+
+// Makes `requested` a larger area, whose extra cells become gaps with no request.
+fn Gaps.widen(edit self, outer: Area) {
+  proved require @window.encloses(outer) and outer.encloses(@requested)
+  claim @window == old @window
+  claim every cell: Point { @status(cell) == (old self).status(cell) }
+
+  for strip in outer.without(@requested) {
+    if not strip.is_empty() { @list.push(Gap { area: strip, request: none }) }
+  }
+
+  @requested = outer
 }
 
 fn Gaps.find(self, request: Request) -> Size? {

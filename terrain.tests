@@ -380,6 +380,21 @@ test "strips that are given up all through a drive don't pile up" {
   expect terrain.is_loaded()
 }
 
+test "a place that can never be read doesn't hold up the ground beyond it" {
+  var terrain = Terrain(mine, at(0, 0), 8, 1, lead: 0, slack: 0)
+  terrain.answer_all()
+  for x in 1..=6 {
+    terrain.drive(x, 0)
+    for request in terrain.requests() {
+      is_readable = not request.area.has(at(4, 0)) and not request.area.has(at(5, 0))
+      if is_readable { terrain.answer(request) } else { terrain.retry(request) }
+    }
+  }
+
+  expect strips(terrain.requests()) == [(0, box(4, -4, 6, 4))]
+  expect terrain.patch(box(6, -4, 10, 4)) is not none
+}
+
 type Hop = Int where -9 <= it <= 9
 
 test "however long reads fail, a level has at most four old strips and four new ones" (
