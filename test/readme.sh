@@ -1,0 +1,35 @@
+#!/bin/sh
+# Callers copy README.md's example, so it has to run, and to keep its correction whichever read fails.
+set -eu
+mkdir -p tmp/readme
+example=tmp/readme/main.stet
+
+# Runs the example with one more line at the top of its read_strip.
+run_with() {
+  awk -v extra="$1" '
+    /^```/ { inside = /stet/; next }
+    inside { sub("mine/terrain", "terrain"); print }
+    inside && /^fn read_strip/ { print "  " extra }
+    END { print "\ndata Unreadable {}" }
+  ' README.md > $example
+  stet run $example
+}
+
+expect() {
+  [ "$1" = "$2" ] || { printf 'expected: %s\n     got: %s\n' "$2" "$1"; exit 1; }
+}
+
+saved='save 411750 at 1000, 1000'
+expect "$(run_with '')" "$saved
+412000 from level 3"
+
+# The first of these fails while the corrected cell is in its window, and the second after it has left.
+for x in 1200 1600; do
+  if output=$(run_with "if request.area.east > $x { fail Unreadable {} }" 2> tmp/readme/log); then
+    echo "the failed read at $x wasn't reported"
+    exit 1
+  fi
+
+  grep -q '^error: Unreadable' tmp/readme/log
+  expect "$output" "$saved"
+done
