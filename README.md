@@ -19,10 +19,8 @@ fn save(corrections: [Correction]) {
   for it in corrections { Console.print("save {it.height} at {it.cell.x}, {it.cell.y}") }
 }
 
-fn main() {
-  map = Area { west: 0, south: 0, east: 80_000, north: 50_000 }
-  start = Point { x: 1000, y: 1000 }
-  var ground = Terrain(map, start, side: 256, levels: 5)
+fn survey(edit ground: Terrain) {
+  start = ground.position()
   ground.load_missing(read_strip)
   ground.correct(start, 411_750)
 
@@ -34,8 +32,19 @@ fn main() {
   if ground.height_at(start) is some(sample) {
     Console.print("{sample.height} from level {sample.level}")  // 412000 from level 3
   }
+}
 
-  ground.flush(save)  // Corrections that are still in a window are lost without this.
+fn main() {
+  map = Area { west: 0, south: 0, east: 80_000, north: 50_000 }
+  var ground = Terrain(map, Point { x: 1000, y: 1000 }, side: 256, levels: 5)
+
+  // Corrections that are still in a window are lost without a flush, so flush after a failure too.
+  survey(edit ground) catch problem {
+    ground.flush(save)
+    fail problem
+  }
+
+  ground.flush(save)
 }
 ```
 
