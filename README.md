@@ -74,7 +74,8 @@ demo/main.stet drives across a pit, draws the levels and reads an area through i
 - **Direction of travel.** The windows' centre runs up to `lead` cells ahead of the vehicle (a quarter
   of the side by default). It only moves when it's more than `slack` cells out of place (a
   thirty-second). Strips under the vehicle are requested first, and then those ahead of it, beside it
-  and behind it.
+  and behind it. Give `slack` at least 1, though its default is 0 for a side under 32. With none, the
+  windows rock back and forth on a slanting road, and read up to half as much again.
 - **Wavering.** Make `slack` at least twice as wide as a parked vehicle's position wavers, since each
   step also swings the lead. Within `slack / 2` cells of the start, wavering loads nothing. After a
   drive, the centre may be out of place already, so the first waverings can move the windows. That
@@ -82,7 +83,9 @@ demo/main.stet drives across a pit, draws the levels and reads an area through i
   range is at most `slack / 2` and at most `lead`. One cell more than `slack / 2` can make requests at
   every step. With the default slack for a side of 256, the limit is 4 cells.
 - **Your part.** Once `save` returns, a new read of those cells has to give the corrected heights.
-  End each request with `load` or `retry`, on the Terrain that made it.
+  End each request with `load` or `retry`, on the Terrain that made it: a new Terrain may take an old
+  one's answer for its own. Only correct and flush one copy of a Terrain, since each copy hands back
+  its own corrections.
 
 ## Memory and speed
 
@@ -137,7 +140,7 @@ terrain.stet, proved.stet and wavering.stet.
 - An answer of the right size loads just the cells that have waited for it since it was requested, each
   with its own height. So a late or repeated one can't undo a correction, even one that has been saved.
   `retry` makes just those cells missing again.
-- `load_missing` loads every missing cell, and if it fails, the rest are still missing.
+- If `load_missing` succeeds, every missing cell is loaded. If it fails, the rest are still missing.
 - The centre stays put within the two limits under Wavering, above.
 
 **Where the proofs stop**
@@ -151,6 +154,8 @@ terrain.stet, proved.stet and wavering.stet.
 
 ## What's only tested
 
+- That `load_missing` stores the heights that your `read` gave, and only fails if `read` fails or gives
+  the wrong number of them.
 - That the centre leads the vehicle and swings round after a turn. Only its distance from the vehicle
   is proved.
 - That strips ahead come before those beside and behind. The strip that ranks best is proved to be
@@ -160,3 +165,4 @@ terrain.stet, proved.stet and wavering.stet.
 - The order of a patch's views, and the exact count that `unsaved()` gives.
 
 tests/model.tests also runs random drives, with late answers and failed saves, beside a plain model.
+test/readme.sh runs the example above, with and without a failed read.
