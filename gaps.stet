@@ -276,10 +276,7 @@ fn Gaps.merge_outer_gaps(edit self) {
   claim every cell: Point { @status(cell) == (old self).status(cell) }
 
   outer = @requested
-  while @remove_edge() {
-    invariant @window == old @window and outer.encloses(@requested)
-    invariant every cell: Point { @status(cell) == (old self).status(cell) }
-  }
+  while @remove_edge() { decreases @list.size }
 
   @widen(outer)
 }
@@ -287,6 +284,7 @@ fn Gaps.merge_outer_gaps(edit self) {
 // Takes a gap that has no request off an edge of `requested`, or returns false if there's none.
 fn Gaps.remove_edge(edit self) -> Bool {
   claim @window == old @window and (old @requested).encloses(@requested)
+  claim @list.size == old @list.size - Int(result)
   claim every cell: Point { @status(cell) == (old self).status(cell) }
 
   for index, gap in @list {
