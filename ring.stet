@@ -309,6 +309,16 @@ pub fn Ring.correct(edit self, cell: Point, height: i32) -> Bool {
   true
 }
 
+// Corrects some loaded cells, whose heights come a row at a time.
+pub fn Ring.correct_area(edit self, cells: Area, heights: [i32]) {
+  proved require @has_all(cells)
+
+  store(edit @heights, @layout, cells, cells, heights)
+  for y in cells.south..cells.north {
+    for x in cells.west..cells.east { @corrected.add(@layout.slot(Point { x, y })) }
+  }
+}
+
 pub fn Ring.unsaved(self) -> Size {
   claim if result == 0 {
     every cell: Point { @state(cell) is not :corrected(_) }

@@ -29,6 +29,11 @@ pub type Problem =
   | too_far_off_centre
   | wrong_size(expected: Int, given: Int)
   | not_loaded
+  | empty_area
+  | off_map
+  | out_of_reach
+  | wrong_area_size(expected: Int, given: Int)
+  | not_arrived
 
 Problem is Shown {
   fn text(self) -> Text {
@@ -37,6 +42,11 @@ Problem is Shown {
       :too_far_off_centre => "lead and slack have to add up to less than half of the side"
       :wrong_size(expected, given) => "the strip has {expected} cells, but got {given} heights"
       :not_loaded => "the cell to correct isn't loaded"
+      :empty_area => "the area to correct has no cells"
+      :off_map => "the area to correct reaches off the map"
+      :out_of_reach => "the correction needs a cell that's outside its window"
+      :wrong_area_size(expected, given) => "the area has {expected} cells, but got {given} heights"
+      :not_arrived => "the correction needs a cell that hasn't arrived"
     }
   }
 }
@@ -77,8 +87,8 @@ pub type Terrain {
     }
   }
 
-  // Only these three can touch a correction.
-  claim every pub method except [move_to, flush, correct] {
+  // Only these four can touch a correction.
+  claim every pub method except [move_to, flush, correct, correct_area] {
     every it: Correction { @holds(it) == (old self).holds(it) }
   }
 
@@ -452,6 +462,25 @@ pub fn Terrain.correct(edit self, point: Point, height: i32, level: Level = 0) f
   if not @map.has(point) or not @rings[level].correct(point.at_level(level), height) {
     fail :not_loaded
   }
+}
+
+// Corrects every cell of an area of level 0, or else changes nothing. The heights come in the same
+// order as a strip's.
+pub fn Terrain.correct_area(edit self, ground: Area, heights: [i32]) fails Problem {
+  if @refusal(ground, heights.size) is some(problem) { fail problem }
+  @rings[0].correct_area(ground, heights)
+}
+
+// Returns the first reason why an area can't be corrected with this many heights, if there is one.
+fn Terrain.refusal(self, ground: Area, given: Size) -> Problem? {
+  if ground.is_empty() { return :empty_area }
+  if not @map.encloses(ground) { return :off_map }
+  if not @rings[0].area().encloses(ground) { return :out_of_reach }
+
+  // An area that's out of reach may have too many cells to count.
+  if given != ground.cell_count() { return :wrong_area_size(ground.cell_count(), given) }
+  if not @rings[0].gaps.is_all_loaded(ground) { return :not_arrived }
+  none
 }
 
 // Counts the corrected cells that haven't been saved.

@@ -224,6 +224,62 @@ test "an answer that was read before a correction was saved can't bring the old 
   expect terrain.height_at(at(0, 0)) is none
 }
 
+const pit = Area { west: -100, south: -100, east: 100, north: 100 }
+
+fn Terrain.load_flat(edit self, height: i32 = 1000) {
+  @load_missing((request, edit heights) => heights.grow_by(request.area.cell_count(), height))
+}
+
+fn flat_terrain(map: Area = pit, start: Point = at(0, 0), height: i32 = 1000) -> Terrain {
+  var terrain = Terrain(map, start, 8, 3, lead: 0, slack: 0)
+  terrain.load_flat(height)
+  terrain
+}
+
+// x and y count the level's own cells.
+fn Terrain.cell(self, level: Level, x: Coordinate, y: Coordinate) -> i32? {
+  @rings[level].get(at(x, y))
+}
+
+fn corrected(level: Level, x: Coordinate, y: Coordinate, height: i32) -> Correction {
+  Correction { cell: at(x, y), height, level }
+}
+
+test "an area's heights go a row at a time, even where the array wraps" {
+  var terrain = flat_terrain()
+  terrain.correct_area(box(-1, -1, 2, 1), [1, 2, 3, 4, 5, 6])
+  expect terrain.height_at(at(1, -1))?.height == 3 and terrain.unsaved() == 6
+  expect terrain.drive(50, 0).sorted_by(it => it.height) == [
+    corrected(0, -1, -1, 1),
+    corrected(0, 0, -1, 2),
+    corrected(0, 1, -1, 3),
+    corrected(0, -1, 0, 4),
+    corrected(0, 0, 0, 5),
+    corrected(0, 1, 0, 6),
+  ]
+}
+
+test "an area can go up to its window's edge, and leaves the coarser levels alone" {
+  var terrain = flat_terrain(start: at(1, 0))
+  before = terrain
+  terrain.correct_area(box(0, 0, 5, 1), [1, 2, 3, 4, 5])
+  expect terrain.unsaved() == 5 and terrain.cell(0, 4, 0) == 5
+  expect terrain.rings[1..] == before.rings[1..]
+}
+
+test "an area is refused for the first reason that applies, and nothing changes" {
+  var terrain = flat_terrain()
+  terrain.drive(1, 0)
+  before = terrain
+  expect terrain.correct_area(each(box(0, 0, 0, 5), box(500, 0, 505, 0)), [1]) fails :empty_area
+  expect terrain.correct_area(box(0, 0, 101, 1), [1]) fails :off_map
+  expect terrain.correct_area(box(3, 0, 6, 1), [1]) fails :out_of_reach
+  expect terrain.correct_area(box(3, 0, 5, 1), [1]) fails :wrong_area_size(2, 1)
+  expect terrain.correct_area(box(3, 0, 5, 1), [1, 2, 3]) fails :wrong_area_size(2, 3)
+  expect terrain.correct_area(box(3, 0, 5, 1), [1, 2]) fails :not_arrived
+  expect terrain == before
+}
+
 fn view_areas(patch: Patch) -> List<Area> { patch.views().map(view => view.area) }
 
 test "an area comes in one, two or four views, as the array wraps" {
@@ -438,4 +494,5 @@ test "the most levels work at the furthest corners of the largest map" {
 
 test "a wrong size is explained" {
   expect "{Problem.wrong_size(64, 3)}" == "the strip has 64 cells, but got 3 heights"
+  expect "{Problem.wrong_area_size(6, 5)}" == "the area has 6 cells, but got 5 heights"
 }
