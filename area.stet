@@ -23,6 +23,13 @@ pub fn Point.at_level(self, level: Level) -> Point {
   Point { x: @x >> level, y: @y >> level }
 }
 
+// Returns the area that has just this cell. No area has a cell at `max_coordinate`.
+internal fn Point.as_area(self) -> Area {
+  require @x < max_coordinate, @y < max_coordinate
+
+  Area { west: @x, south: @y, east: @x + 1, north: @y + 1 }
+}
+
 pub fn Area.columns(self) -> Int { @east - @west }
 
 pub fn Area.rows(self) -> Int { @north - @south }
@@ -64,6 +71,16 @@ pub fn Area.at_level(self, level: Level) -> Area {
     south: @south >> level,
     east: ((@east - 1) >> level) + 1,
     north: ((@north - 1) >> level) + 1,
+  }
+}
+
+// Returns the cells of the next finer level that are directly under these and within `bounds`.
+internal fn Area.under(self, bounds: Area) -> Area {
+  Area {
+    west: (2 * @west).clamp(bounds.west, bounds.east),
+    south: (2 * @south).clamp(bounds.south, bounds.north),
+    east: (2 * @east).clamp(bounds.west, bounds.east),
+    north: (2 * @north).clamp(bounds.south, bounds.north),
   }
 }
 

@@ -6,6 +6,7 @@ import ./area { Area, Level, Point }
 import ./gaps { Gaps, Request }
 import ./layout { Layout, Run, Side, slot_of, slots_differ }
 import ./marks { Marks, none_counted }
+import ./rule { Rule }
 import ./view { Patch }
 
 // A height to write to the height map. `cell` is counted in the cells of `level`.
@@ -317,6 +318,30 @@ pub fn Ring.correct_area(edit self, cells: Area, heights: [i32]) {
   for y in cells.south..cells.north {
     for x in cells.west..cells.east { @corrected.add(@layout.slot(Point { x, y })) }
   }
+}
+
+// Returns the heights that a rule gives some cells of the next coarser level, a row at a time.
+// `bounds` is the map, in this ring's cells.
+pub fn Ring.coarser_heights(self, rule: Rule, cells: Area, bounds: Area) -> List<i32> {
+  proved require @has_all(cells.under(bounds))
+
+  var heights = List<i32>()
+  heights.reserve(cells.cell_count())
+  for y in cells.south..cells.north {
+    for x in cells.west..cells.east { heights.push(@coarser_height(rule, Point { x, y }, bounds)) }
+  }
+
+  heights
+}
+
+fn Ring.coarser_height(self, rule: Rule, cell: Point, bounds: Area) -> i32 {
+  under = cell.as_area().under(bounds)
+  rule.apply(
+    @heights[@layout.slot(Point { x: under.west, y: under.south })],
+    @heights[@layout.slot(Point { x: under.east - 1, y: under.south })],
+    @heights[@layout.slot(Point { x: under.west, y: under.north - 1 })],
+    @heights[@layout.slot(Point { x: under.east - 1, y: under.north - 1 })],
+  )
 }
 
 pub fn Ring.unsaved(self) -> Size {

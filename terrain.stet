@@ -9,6 +9,7 @@ import ./gaps { Offer }
 import ./layout
 import ./placement
 import ./ring { Ring }
+import ./rule
 import ./view
 
 pub type Coordinate = area.Coordinate
@@ -20,6 +21,7 @@ pub type Reach = course.Reach
 pub type Request = gaps.Request
 pub type Correction = ring.Correction
 pub type State = ring.State
+pub type Rule = rule.Rule
 pub type Patch = view.Patch
 pub type View = view.View
 pub type LevelCount = Int where 1 <= it <= 32
@@ -34,6 +36,7 @@ pub type Problem =
   | out_of_reach
   | wrong_area_size(expected: Int, given: Int)
   | not_arrived
+  | made_by_rule
 
 Problem is Shown {
   fn text(self) -> Text {
@@ -47,6 +50,7 @@ Problem is Shown {
       :out_of_reach => "the correction needs a cell that's outside its window"
       :wrong_area_size(expected, given) => "the area has {expected} cells, but got {given} heights"
       :not_arrived => "the correction needs a cell that hasn't arrived"
+      :made_by_rule => "the rule makes the coarser levels, so only level 0 can be corrected"
     }
   }
 }
@@ -57,6 +61,7 @@ pub data Sample { height: i32, level: Level }
 pub type Terrain {
   pub readonly map: Area,
   pub readonly side: Side,
+  pub readonly rule: Rule?,
   course: Course,
   rings: List<Ring>,
 } where not map.is_empty() and 1 <= rings.size <= 32
@@ -74,6 +79,7 @@ pub type Terrain {
       if (old self).is_past(request) { @is_past(request) }
     }
   }
+  claim every pub method { @rule == old @rule }
   claim every pub method except [move_to] { @course == old @course }
 
   // No cell starts to wait for an old request, so an answer is never older than its cells.
@@ -97,6 +103,9 @@ pub type Terrain {
 //
 // The windows' centre runs up to `lead` cells ahead of the vehicle, and only moves when it's more
 // than `slack` cells out of place. By default those are a quarter and a thirty-second of the side.
+//
+// `rule` says how the office makes each level from the next finer one. With one, a correction is
+// carried up to every level.
 pub fn Terrain.new(
   map: Area,
   start: Point,
@@ -104,11 +113,13 @@ pub fn Terrain.new(
   levels: LevelCount,
   lead: Reach? = none,
   slack: Reach? = none,
+  rule: Rule? = none,
 ) -> Terrain fails Problem {
   claim fails == (map.is_empty() or 2 * ((lead else (side / 4)) + (slack else (side / 32))) >= side)
   claim if succeeds {
     result.map == map
       and result.side == side
+      and result.rule == rule
       and result.levels() == levels
       and result.course == Course(start, lead else (side / 4), slack else (side / 32))
   }
@@ -124,7 +135,7 @@ pub fn Terrain.new(
   if 2 * (start_course.lead + start_course.slack) >= side { fail :too_far_off_centre }
   var rings = List.filled_by(levels, level => Ring(level, side))
   place_windows(edit rings, map, start, side)
-  Terrain { map, side, course: start_course, rings }
+  Terrain { map, side, rule, course: start_course, rings }
 }
 
 pub fn Terrain.position(self) -> Point { @course.position }
@@ -443,44 +454,75 @@ spec fn Terrain.is_patch_of(self, patch: Patch, ground: Area) -> Bool {
     and @rings[patch.level].is_shown_by(patch)
 }
 
-// Changes the height of the cell that has a point in it, on one level only. Queries see the change
-// at once, and it's handed back for saving when the cell leaves.
+// Changes the height of the cell that has a point in it. Queries see the change at once, and it's
+// handed back for saving when the cell leaves.
+//
+// With no rule, only that level changes. With one, this is `correct_area` for one cell, and any
+// level but 0 is refused.
 pub fn Terrain.correct(edit self, point: Point, height: i32, level: Level = 0) fails Problem {
   require level < @levels()
-  claim succeeds == (@map.has(point) and (old self).loaded_at(point, level) is not none)
-  claim every other: Level {
-    every cell: Point {
-      @state(other, cell)
-        == if succeeds and other == level and cell == point.at_level(level) {
-          :corrected(height)
-        } else {
-          (old self).state(other, cell)
-        }
+  claim if @rule is none {
+    succeeds == (@map.has(point) and (old self).loaded_at(point, level) is not none)
+  }
+
+  claim if @rule is none {
+    every other: Level {
+      every cell: Point {
+        @state(other, cell)
+          == if succeeds and other == level and cell == point.at_level(level) {
+            :corrected(height)
+          } else {
+            (old self).state(other, cell)
+          }
+      }
     }
   }
 
-  if not @map.has(point) or not @rings[level].correct(point.at_level(level), height) {
+  if @rule is not none {
+    if level > 0 { fail :made_by_rule }
+    if not @map.has(point) { fail :off_map }
+    @correct_area(point.as_area(), [height])
+  } else if not @map.has(point) or not @rings[level].correct(point.at_level(level), height) {
     fail :not_loaded
   }
 }
 
 // Corrects every cell of an area of level 0, or else changes nothing. The heights come in the same
-// order as a strip's.
+// order as a strip's. With a rule, each coarser cell that covers part of the area is made again,
+// and becomes a correction too.
 pub fn Terrain.correct_area(edit self, ground: Area, heights: [i32]) fails Problem {
   if @refusal(ground, heights.size) is some(problem) { fail problem }
   @rings[0].correct_area(ground, heights)
+  rule = @rule else return
+  for level in 1..@rings.size {
+    cells = ground.at_level(level)
+    made = @rings[level - 1].coarser_heights(rule, cells, @map.at_level(level - 1))
+    @rings[level].correct_area(cells, made)
+  }
 }
 
 // Returns the first reason why an area can't be corrected with this many heights, if there is one.
 fn Terrain.refusal(self, ground: Area, given: Size) -> Problem? {
   if ground.is_empty() { return :empty_area }
   if not @map.encloses(ground) { return :off_map }
-  if not @rings[0].area().encloses(ground) { return :out_of_reach }
+  levels = if @rule is none { 1 } else { @levels() }
+  for level in 0..levels {
+    if not @window(level).encloses(@needed(ground, level)) { return :out_of_reach }
+  }
 
   // An area that's out of reach may have too many cells to count.
   if given != ground.cell_count() { return :wrong_area_size(ground.cell_count(), given) }
-  if not @rings[0].gaps.is_all_loaded(ground) { return :not_arrived }
+  for level in 0..levels {
+    if not @rings[level].gaps.is_all_loaded(@needed(ground, level)) { return :not_arrived }
+  }
+
   none
+}
+
+// Returns the cells of a level that correcting an area changes, or makes the next level's from.
+fn Terrain.needed(self, ground: Area, level: Level) -> Area {
+  if @rule is none or level + 1 == @levels() { return ground.at_level(level) }
+  ground.at_level(level + 1).under(@map.at_level(level))
 }
 
 // Counts the corrected cells that haven't been saved.

@@ -230,8 +230,13 @@ fn Terrain.load_flat(edit self, height: i32 = 1000) {
   @load_missing((request, edit heights) => heights.grow_by(request.area.cell_count(), height))
 }
 
-fn flat_terrain(map: Area = pit, start: Point = at(0, 0), height: i32 = 1000) -> Terrain {
-  var terrain = Terrain(map, start, 8, 3, lead: 0, slack: 0)
+fn flat_terrain(
+  rule: Rule? = none,
+  map: Area = pit,
+  start: Point = at(0, 0),
+  height: i32 = 1000,
+) -> Terrain {
+  var terrain = Terrain(map, start, 8, 3, lead: 0, slack: 0, rule: rule)
   terrain.load_flat(height)
   terrain
 }
@@ -259,7 +264,7 @@ test "an area's heights go a row at a time, even where the array wraps" {
   ]
 }
 
-test "an area can go up to its window's edge, and leaves the coarser levels alone" {
+test "with no rule, an area can go up to its window's edge, and the coarser levels stay" {
   var terrain = flat_terrain(start: at(1, 0))
   before = terrain
   terrain.correct_area(box(0, 0, 5, 1), [1, 2, 3, 4, 5])
@@ -278,6 +283,128 @@ test "an area is refused for the first reason that applies, and nothing changes"
   expect terrain.correct_area(box(3, 0, 5, 1), [1, 2, 3]) fails :wrong_area_size(2, 3)
   expect terrain.correct_area(box(3, 0, 5, 1), [1, 2]) fails :not_arrived
   expect terrain == before
+}
+
+fn resurveyed_terrain() -> Terrain {
+  var terrain = flat_terrain(:mean)
+  terrain.correct_area(box(0, 0, 3, 2), [1100, 1200, 1300, 1400, 1500, 1602])
+  terrain
+}
+
+test "a rule carries an area up to every level" {
+  terrain = resurveyed_terrain()
+  expect terrain.cell(1, 0, 0) == 1300 and terrain.cell(1, 1, 0) == 1226
+  expect terrain.cell(2, 0, 0) == 1132 and terrain.unsaved() == 9
+}
+
+test "each level's new heights are handed back as they leave, and the next level shows its own" {
+  var terrain = resurveyed_terrain()
+  expect terrain.drive(6, 0) == [
+    corrected(0, 0, 0, 1100),
+    corrected(0, 1, 0, 1200),
+    corrected(0, 0, 1, 1400),
+    corrected(0, 1, 1, 1500),
+  ]
+
+  expect terrain.height_at(at(0, 0)) == Sample { height: 1300, level: 1 }
+  expect terrain.drive(12, 0) == [
+    corrected(0, 2, 0, 1300),
+    corrected(0, 2, 1, 1602),
+    corrected(1, 0, 0, 1300),
+    corrected(1, 1, 0, 1226),
+  ]
+
+  expect terrain.height_at(at(0, 0)) == Sample { height: 1132, level: 2 }
+  expect terrain.flushed() == [corrected(2, 0, 0, 1132)]
+}
+
+test "the lowest and the highest come from the cells as they now stand" {
+  (rule, first, second) = each((Rule.lowest, 400, 1000), (Rule.highest, 1000, 1500))
+  var terrain = flat_terrain(rule)
+  for (height, expected) in [(400, first), (1500, second)] {
+    terrain.correct(at(-1, -1), i32(height))
+    expect terrain.cell(1, -1, -1) == i32(expected) and terrain.cell(2, -1, -1) == i32(expected)
+    expect terrain.unsaved() == 3
+  }
+}
+
+test "cells that are off the map are left out of a mean" {
+  var terrain = flat_terrain(:mean, box(0, 0, 5, 5), at(2, 2), -10)
+  terrain.correct(at(4, 0), -15)
+  expect terrain.cell(1, 2, 0) == -12 and terrain.cell(2, 1, 0) == -11
+  terrain.correct(at(4, 4), 7)
+  expect terrain.cell(1, 2, 2) == 7 and terrain.cell(2, 1, 1) == 7
+  expect terrain.correct_area(box(4, 4, 6, 5), [1, 2]) fails :off_map
+}
+
+test "a mean works for the lowest and highest heights that can be stored" {
+  var terrain = flat_terrain(:mean, height: 2_147_483_647)
+  terrain.correct(at(0, 0), -2_147_483_648)
+  expect terrain.cell(1, 0, 0) == 1_073_741_823 and terrain.cell(2, 0, 0) == 1_879_048_191
+}
+
+test "with a rule, a cell at a window's edge is out of reach, and a coarser one is refused" {
+  var terrain = flat_terrain(:mean, start: at(1, 0))
+  before = terrain
+  expect terrain.correct_area(box(0, 0, 5, 1), [1, 2, 3, 4, 5]) fails :out_of_reach
+  expect terrain.correct_area(box(0, 0, 5, 1), [1, 2, 3, 4]) fails :out_of_reach
+  expect terrain.correct(at(4, 0), 5) fails :out_of_reach
+  expect terrain.correct(each(at(0, 0), at(5000, 0)), 5, level: 1) fails :made_by_rule
+  expect terrain == before and terrain.unsaved() == 0
+}
+
+test "a coarser window's edge puts a cell out of reach too, even while a finer strip is missing" {
+  var terrain = Terrain(pit, at(1, 1), 2, 3, rule: :mean)
+  expect terrain.window(0) == box(0, 0, 2, 2) and terrain.window(1) == box(-1, -1, 1, 1)
+  expect terrain.correct(at(1, 1), 5) fails :out_of_reach
+}
+
+test "a correction waits for the coarsest level, and a second answer doesn't undo it" {
+  var terrain = Terrain(pit, at(0, 0), 8, 3, lead: 0, slack: 0, rule: :mean)
+  requests = terrain.requests()
+  flat = List.filled(64, i32(1000))
+  for request in requests {
+    if request.level != 2 { terrain.load(request, flat) }
+  }
+
+  waiting = terrain
+  expect terrain.correct_area(box(0, 0, 1, 1), [2000, 2000]) fails :wrong_area_size(1, 2)
+  expect terrain.correct_area(box(0, 0, 1, 1), [2000]) fails :not_arrived
+  expect terrain == waiting and terrain.unsaved() == 0
+
+  coarsest = try requests.first_where(request => request.level == 2)
+  terrain.load(coarsest, flat)
+  terrain.correct_area(box(0, 0, 1, 1), [2000])
+  expect terrain.cell(1, 0, 0) == 1250 and terrain.cell(2, 0, 0) == 1063
+  accepted = terrain
+  terrain.load(coarsest, flat)
+  expect terrain == accepted
+}
+
+test "a correction waits for a cell that it only reads" {
+  var terrain = flat_terrain(:mean, start: at(1, 0))
+  terrain.drive(2, 0)
+  expect terrain.cell(0, 4, 0) == 1000 and terrain.correct(at(4, 0), 2000) fails :not_arrived
+  terrain.load_flat()
+  expect terrain.correct(at(4, 0), 2000) succeeds
+}
+
+test "the largest area and the furthest point are refused without overflowing" {
+  far = area.max_coordinate
+  var terrain = flat_terrain(:mean, box(-far, -far, far, far))
+  expect terrain.correct_area(terrain.map, [1]) fails :out_of_reach
+  expect terrain.correct_area(box(0, 0, 0, 5), []) fails :empty_area
+  expect terrain.correct(each(at(far, 0), at(0, far)), 1) fails :off_map
+}
+
+test "a correction reaches all 32 levels at the corners of the largest map" {
+  far = area.max_coordinate
+  corner = at(each(-far, far - 1), each(-far, far - 1))
+  var terrain = Terrain(box(-far, -far, far, far), corner, 8, 32, rule: :lowest)
+  terrain.load_flat()
+  terrain.correct(corner, 7)
+  expect terrain.flushed()
+    == List.filled_by(32, level => Correction { cell: corner.at_level(level), height: 7, level })
 }
 
 fn view_areas(patch: Patch) -> List<Area> { patch.views().map(view => view.area) }
