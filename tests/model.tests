@@ -1,7 +1,7 @@
 // Runs the package beside a plain model that keeps each cell in a Map, with no wrapping, bits or
 // strips. The model only takes from the package where the windows are, and checks that separately.
 import random
-import terrain { Area, Correction, Point, Request, Sample, Terrain }
+import terrain { Area, Correction, Point, Problem, Request, Rule, Sample, Terrain }
 
 data Cell { level: Int, x: Int, y: Int }
 
@@ -19,7 +19,7 @@ type World {
   answers: List<Answer> = [],
 }
 
-const map = Area { west: -151, south: -23, east: 149, north: 130 }
+const mine = Area { west: -151, south: -23, east: 149, north: 130 }
 
 fn original(cell: Cell) -> i32 { i32((cell.y * 1000 + cell.x) * 8 + cell.level) }
 
@@ -40,10 +40,66 @@ fn cells_of(area: Area, level: Int) -> List<Cell> {
   cells
 }
 
-fn World.new(side: Int, levels: Int, lead: Int, slack: Int) -> World {
-  var world = World { terrain: Terrain(map, Point { x: 0, y: 0 }, side, levels, lead, slack) }
+// Returns the cells directly under one, without those that cover no ground on the map.
+fn sources(map: Area, cell: Cell) -> List<Cell> {
+  level = cell.level - 1
+  width = 2.pow(level)
+  four = Area { west: 2 * cell.x, south: 2 * cell.y, east: 2 * cell.x + 2, north: 2 * cell.y + 2 }
+  cells_of(four, level).filter(it => {
+    max(it.x * width, map.west) < min((it.x + 1) * width, map.east)
+      and max(it.y * width, map.south) < min((it.y + 1) * width, map.north)
+  })
+}
+
+fn made_from(rule: Rule, heights: [i32]) -> i32 {
+  match rule {
+    :mean => i32(
+      (F64(heights.sum(it => Int(it))) / F64(heights.size) + 0.5).floor().to_int()
+        else panic("no cells")
+    )
+    :lowest => heights.min() else panic("no cells")
+    :highest => heights.max() else panic("no cells")
+  }
+}
+
+// Returns the coarser cells that cover part of an area, finest first.
+fn cells_above(ground: Area, levels: Int) -> List<Cell> {
+  var cells = Set<Cell>()
+  for level in 1..levels {
+    for it in cells_of(ground, 0) { cells.add(cell_under(Point { x: it.x, y: it.y }, level)) }
+  }
+
+  cells.keys()
+}
+
+fn World.new(
+  side: Int,
+  levels: Int,
+  lead: Int,
+  slack: Int,
+  map: Area = mine,
+  rule: Rule? = none,
+) -> World {
+  var world = World { terrain: Terrain(map, Point { x: 0, y: 0 }, side, levels, lead, slack, rule) }
+  if rule is not none {
+    world.disk = world.made_afresh()
+    world.latest = world.disk
+  }
+
   world.follow_windows([])
   world
+}
+
+// Returns the whole map as the office would make it from the saved heights of level 0.
+fn World.made_afresh(self) -> Map<Cell, i32> {
+  rule = @terrain.rule else panic("the office has no rule")
+  var heights = Map.of(cells_of(@terrain.map, 0), it => (it, @disk.get(it) else original(it)))
+  for cell in cells_above(@terrain.map, @terrain.levels()) {
+    height = made_from(rule, sources(@terrain.map, cell).map(it => heights[it]))
+    heights[cell] = height
+  }
+
+  heights
 }
 
 fn World.height(self, cell: Cell) -> i32? {
@@ -79,7 +135,9 @@ fn World.follow_windows(edit self, handed_back: [Correction]) {
       if not @cells.has(cell) { @cells[cell] = :missing }
     }
 
-    if is_in(map, position.x, position.y) { expect @cells.has(cell_under(position, level)) }
+    if is_in(@terrain.map, position.x, position.y) {
+      expect @cells.has(cell_under(position, level))
+    }
   }
 
   for cell, _ in @cells {
@@ -165,16 +223,57 @@ fn World.catch_up(edit self) {
   for index in waiting { @answer(index, true) }
 }
 
+fn World.set(edit self, cell: Cell, height: i32) {
+  @cells[cell] = :corrected(height)
+  @latest[cell] = height
+}
+
+// Corrects an area in the model alone, or returns why it can't be.
+fn World.resurvey(edit self, ground: Area, heights: [i32]) -> Problem? {
+  own = cells_of(ground, 0)
+  if own.is_empty() { return :empty_area }
+  if not own.all(it => is_in(@terrain.map, it.x, it.y)) { return :off_map }
+  above = cells_above(ground, if @terrain.rule is none { 1 } else { @terrain.levels() })
+  needed = own + above + above.flat_map(cell => sources(@terrain.map, cell))
+  if not needed.all(cell => @cells.has(cell)) { return :out_of_reach }
+  if heights.size != own.size { return :wrong_area_size(own.size, heights.size) }
+  if needed.any(cell => @height(cell) is none) { return :not_arrived }
+
+  for i, cell in own { @set(cell, heights[i]) }
+  rule = try @terrain.rule
+  for cell in above {
+    @set(cell, made_from(rule, sources(@terrain.map, cell).filter_map(it => @height(it))))
+  }
+
+  none
+}
+
+fn problem_of(call: fn() fails Problem) -> Problem? {
+  call() catch problem { return problem }
+  none
+}
+
+fn World.correct_area(edit self, ground: Area, heights: [i32]) {
+  expected = @resurvey(ground, heights)
+  expect problem_of(() => @terrain.correct_area(ground, heights)) == expected
+}
+
 fn World.correct(edit self, point: Point, level: Int, height: i32) {
+  if @terrain.rule is not none {
+    ground = Area { west: point.x, south: point.y, east: point.x + 1, north: point.y + 1 }
+    expected: Problem? = if level == 0 { @resurvey(ground, [height]) } else { :made_by_rule }
+    expect problem_of(() => @terrain.correct(point, height, level)) == expected
+    return
+  }
+
   cell = cell_under(point, level)
-  if not is_in(map, point.x, point.y) or @height(cell) is none {
+  if not is_in(@terrain.map, point.x, point.y) or @height(cell) is none {
     expect @terrain.correct(point, height, level) fails :not_loaded
     return
   }
 
   @terrain.correct(point, height, level)
-  @cells[cell] = :corrected(height)
-  @latest[cell] = height
+  @set(cell, height)
 }
 
 fn World.check_point(self, point: Point) {
@@ -185,7 +284,7 @@ fn World.check_point(self, point: Point) {
 
     // Whatever was delayed or repeated, a loaded height is this cell's own, and its newest.
     expect height == (@latest.get(cell) else original(cell))
-    if is_in(map, point.x, point.y) { expected = Sample { height, level } }
+    if is_in(@terrain.map, point.x, point.y) { expected = Sample { height, level } }
   }
 
   expect @terrain.height_at(point) == expected
@@ -193,7 +292,7 @@ fn World.check_point(self, point: Point) {
 
 fn World.check_patch(self, ground: Area) {
   points = cells_of(ground, 0).map(cell => Point { x: cell.x, y: cell.y })
-  if not points.is_empty() and points.all(point => is_in(map, point.x, point.y)) {
+  if not points.is_empty() and points.all(point => is_in(@terrain.map, point.x, point.y)) {
     for level in 0..@terrain.levels() {
       cells = Set.of(points.map(point => cell_under(point, level)))
       if cells.any(cell => @height(cell) is none) { continue }
@@ -225,6 +324,7 @@ type Step =
   | catch_up
   | correct(Int, Int, Int)
   | confirm(Int, Int, Int)  // Corrects a cell to the height that it has.
+  | scan(Area, List<i32>)
   | flush(Bool)
 
 fn World.near(self, east: Int, north: Int) -> Point {
@@ -242,6 +342,7 @@ fn World.take_step(edit self, step: Step, number: Int) {
       point = @near(east, north)
       @correct(point, level, @height(cell_under(point, level)) else 0)
     }
+    :scan(ground, heights) => @correct_area(ground, heights)
     :flush(is_disk_full) => @flush(is_disk_full)
   }
 
@@ -255,22 +356,44 @@ fn World.random_step(self, edit rng: random.Rng) -> Step {
   side = @terrain.side
   level = rng.below(@terrain.levels())
   home = @terrain.position()
-  match rng.below(26) {
+  match rng.below(32) {
     0..=4 => :drive(spread(edit rng, 2), spread(edit rng, 2), rng.below(5) == 0)
     5 => :drive(spread(edit rng, side + 1), spread(edit rng, side + 1), rng.below(5) == 0)
-    6 => :drive(spread(edit rng, 3) - home.x, favorite_row(edit rng) - home.y, false)
+    6 => :drive(spread(edit rng, 3) - home.x, favorite_row(edit rng, @terrain.map) - home.y, false)
     7..=11 => :request
     12..=15 => :answer(rng.below(8), rng.below(5) != 0)
     16 => :catch_up
     17 => :flush(rng.below(5) == 0)
     18 | 19 => :confirm(spread(edit rng, 1 << level), spread(edit rng, 1 << level), level)
+    20..=25 => @random_scan(edit rng)
     else =>
       :correct(spread(edit rng, side << level >> 1), spread(edit rng, side << level >> 1), level)
   }
 }
 
+// A few scans are empty, or have a height too many or too few.
+fn World.random_scan(self, edit rng: random.Rng) -> Step {
+  reach = @terrain.side / 2
+  corner = @near(rng.below(reach + 2) - reach, rng.below(reach + 2) - reach)
+  ground = Area {
+    west: corner.x,
+    south: corner.y,
+    east: corner.x + rng.below(reach + 1) + Int(rng.below(8) != 0),
+    north: corner.y + rng.below(reach + 1) + Int(rng.below(8) != 0),
+  }
+
+  count = max(ground.cell_count() + if rng.below(8) == 0 { spread(edit rng, 1) } else { 0 }, 0)
+  :scan(ground, List.filled_by(count, _ => match rng.below(8) {
+    0 => i32.min_value()
+    1 => i32.max_value()
+    else => i32(spread(edit rng, 20))
+  }))
+}
+
 // Going back to a few places revisits saved cells, and crosses the map's edges.
-fn favorite_row(edit rng: random.Rng) -> Int { [0, 0, map.south, map.north][rng.below(4)] }
+fn favorite_row(edit rng: random.Rng, map: Area) -> Int {
+  [0, 0, map.south, map.north][rng.below(4)]
+}
 
 fn World.wander(edit self, seed: Int, steps: Int) {
   var rng = random.new(seed)
@@ -295,6 +418,7 @@ fn World.wander(edit self, seed: Int, steps: Int) {
   // No correction was lost on the way.
   @flush()
   expect @disk == @latest
+  if @terrain.rule is not none { expect @disk == @made_afresh() }
 }
 
 type SmallSide = Int where 1 <= it <= 10
@@ -304,11 +428,34 @@ test "small windows agree with the model" (side: SmallSide, levels: FewLevels, s
   room = (side - 1) / 2
   lead = Int(seed) % (room + 1)
   var world = World(side, levels, lead, slack: Int(seed) / 8 % (room - lead + 1))
-  world.wander(seed, 120)
+  world.wander(seed, 150)
 }
 
 test "windows whose rows are a word of marks or more agree with the model" {
   side = each(64, 71)
   var world = World(side, 2, lead: 16, slack: 2)
-  world.wander(side, 120)
+  world.wander(side, 150)
+}
+
+type Margin = Int where 1 <= it <= 24
+
+// The map is small, so that the vehicle is often at its edge and the office can make all of it.
+test "with a rule, the levels agree with the model and with each other" (
+  rule: Rule,
+  side: SmallSide,
+  levels: FewLevels,
+  margins: [Margin; 4],
+  seed: u32,
+) {
+  map = Area { west: -margins[0], south: -margins[1], east: margins[2], north: margins[3] }
+  room = (side - 1) / 2
+  lead = Int(seed) % (room + 1)
+  var world = World(side, levels, lead, Int(seed) / 8 % (room - lead + 1), map, rule)
+  world.wander(seed, 150)
+}
+
+test "with a rule, windows whose rows are a word of marks or more agree with the model" {
+  map = Area { west: -61, south: -23, east: 59, north: 50 }
+  var world = World(71, 3, lead: 16, slack: 2, map: map, rule: each(Rule.all))
+  world.wander(71, 150)
 }
