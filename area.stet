@@ -74,8 +74,23 @@ pub fn Area.at_level(self, level: Level) -> Area {
   }
 }
 
+// Going up a level at a time covers the same cells as going straight there.
+internal proof fn levels_add_up(area: Area, level: Level) {
+  require not area.is_empty(), level < 31
+  claim area.at_level(level + 1) == area.at_level(level).at_level(1)
+}
+
+internal proof fn stays_enclosed(outer: Area, inner: Area, level: Level) {
+  require not inner.is_empty(), outer.encloses(inner)
+  claim outer.at_level(level).encloses(inner.at_level(level))
+}
+
 // Returns the cells of the next finer level that are directly under these and within `bounds`.
 internal fn Area.under(self, bounds: Area) -> Area {
+  claim every cell: Point {
+    result.has(cell) == (@has(cell.at_level(1)) and bounds.has(cell))
+  }
+
   Area {
     west: (2 * @west).clamp(bounds.west, bounds.east),
     south: (2 * @south).clamp(bounds.south, bounds.north),

@@ -6,7 +6,7 @@ import ./area { Area, Level, Point }
 import ./gaps { Gaps, Request }
 import ./layout { Layout, Run, Side, slot_of, slots_differ }
 import ./marks { Marks, none_counted }
-import ./rule { Rule }
+import ./rule { Rule, has_corners }
 import ./view { Patch }
 
 // A height to write to the height map. `cell` is counted in the cells of `level`.
@@ -298,7 +298,18 @@ pub fn Ring.correct(edit self, cell: Point, height: i32) -> Bool {
       == if result and other == cell { :corrected(height) } else { (old self).state(other) }
   }
 
-  slot = @loaded_slot(cell) else return false
+  if not @gaps.is_loaded(cell) { return false }
+  @overwrite(cell, height)
+  true
+}
+
+inline fn Ring.overwrite(edit self, cell: Point, height: i32) {
+  proved require @gaps.is_loaded(cell)
+  claim every other: Point {
+    @state(other) == if other == cell { :corrected(height) } else { (old self).state(other) }
+  }
+
+  slot = @layout.slot(cell)
   prove every other: Point {
     if @area().has(other) and other != cell { slot_of(other, @layout.side) != slot }
   } by {
@@ -307,41 +318,102 @@ pub fn Ring.correct(edit self, cell: Point, height: i32) -> Bool {
 
   @heights[slot] = height
   @corrected.add(slot)
-  true
 }
 
 // Corrects some loaded cells, whose heights come a row at a time.
 pub fn Ring.correct_area(edit self, cells: Area, heights: [i32]) {
+  require heights.size == cells.cell_count()
   proved require @has_all(cells)
+  claim every cell: Point {
+    @state(cell)
+      == if cells.has(cell) {
+        :corrected(height_of(cell, cells, heights))
+      } else {
+        (old self).state(cell)
+      }
+  }
 
-  store(edit @heights, @layout, cells, cells, heights)
   for y in cells.south..cells.north {
-    for x in cells.west..cells.east { @corrected.add(@layout.slot(Point { x, y })) }
+    invariant every cell: Point {
+      @state(cell)
+        == if cells.has(cell) and cell.y < y {
+          :corrected(height_of(cell, cells, heights))
+        } else {
+          (old self).state(cell)
+        }
+    }
+
+    for x in cells.west..cells.east {
+      invariant every cell: Point {
+        @state(cell)
+          == if cells.has(cell) and (cell.y, cell.x) < (y, x) {
+            :corrected(height_of(cell, cells, heights))
+          } else {
+            (old self).state(cell)
+          }
+      }
+
+      @overwrite(Point { x, y }, heights[(y - cells.south) * cells.columns() + x - cells.west])
+    }
   }
 }
 
 // Returns the heights that a rule gives some cells of the next coarser level, a row at a time.
 // `bounds` is the map, in this ring's cells.
 pub fn Ring.coarser_heights(self, rule: Rule, cells: Area, bounds: Area) -> List<i32> {
-  proved require @has_all(cells.under(bounds))
-
-  var heights = List<i32>()
-  heights.reserve(cells.cell_count())
-  for y in cells.south..cells.north {
-    for x in cells.west..cells.east { heights.push(@coarser_height(rule, Point { x, y }, bounds)) }
+  proved require @can_make(cells, bounds)
+  claim result.size == cells.cell_count()
+  claim every cell: Point {
+    if cells.has(cell) {
+      rule.gives(@heights_under(cell), height_of(cell, cells, result))
+    }
   }
 
-  heights
+  List.filled_by(cells.cell_count(), index => {
+    cell = Point {
+      x: cells.west + index % cells.columns(),
+      y: cells.south + index / cells.columns(),
+    }
+
+    @coarser_height(rule, cell, bounds)
+  })
 }
 
 fn Ring.coarser_height(self, rule: Rule, cell: Point, bounds: Area) -> i32 {
+  claim if @can_make(cell.as_area(), bounds) { rule.gives(@heights_under(cell), result) }
+
   under = cell.as_area().under(bounds)
-  rule.apply(
-    @heights[@layout.slot(Point { x: under.west, y: under.south })],
-    @heights[@layout.slot(Point { x: under.east - 1, y: under.south })],
-    @heights[@layout.slot(Point { x: under.west, y: under.north - 1 })],
-    @heights[@layout.slot(Point { x: under.east - 1, y: under.north - 1 })],
-  )
+  a = @heights[@layout.slot(Point { x: under.west, y: under.south })]
+  b = @heights[@layout.slot(Point { x: under.east - 1, y: under.south })]
+  c = @heights[@layout.slot(Point { x: under.west, y: under.north - 1 })]
+  d = @heights[@layout.slot(Point { x: under.east - 1, y: under.north - 1 })]
+  prove if @can_make(cell.as_area(), bounds) { not under.is_empty() }
+  prove if @can_make(cell.as_area(), bounds) { @height(under.west, under.south) == a }
+  prove if @can_make(cell.as_area(), bounds) { @height(under.east - 1, under.south) == b }
+  prove if @can_make(cell.as_area(), bounds) { @height(under.west, under.north - 1) == c }
+  prove if @can_make(cell.as_area(), bounds) { @height(under.east - 1, under.north - 1) == d }
+  prove if @can_make(cell.as_area(), bounds) { has_corners(@heights_under(cell), a, b, c, d) }
+  rule.apply(a, b, c, d)
+}
+
+// Says that some cells of the next coarser level are on the map, and that all of the map under them
+// is loaded.
+pub spec fn Ring.can_make(self, cells: Area, bounds: Area) -> Bool {
+  not bounds.is_empty()
+    and bounds.encloses(@area())
+    and bounds.at_level(1).encloses(cells)
+    and @has_all(cells.under(bounds))
+}
+
+// The four cells under one of the next coarser level, with none for any that has no height here.
+pub spec fn Ring.heights_under(self, cell: Point) -> [i32?; 4] {
+  (x, y) = (2 * cell.x, 2 * cell.y)
+  [@height(x, y), @height(x + 1, y), @height(x, y + 1), @height(x + 1, y + 1)]
+}
+
+spec fn Ring.height(self, x: Int, y: Int) -> i32? {
+  is_inside = @area().west <= x < @area().east and @area().south <= y < @area().north
+  if is_inside { @state(Point { x, y }).height() } else { none }
 }
 
 pub fn Ring.unsaved(self) -> Size {

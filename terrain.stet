@@ -3,6 +3,8 @@
 
 pub module
 
+part resurvey
+
 import ./area
 import ./course { Course }
 import ./gaps { Offer }
@@ -478,6 +480,21 @@ pub fn Terrain.correct(edit self, point: Point, height: i32, level: Level = 0) f
     }
   }
 
+  claim if fails { identical(self, old self) }
+  claim if @rule is not none {
+    if level > 0 {
+      fails :made_by_rule
+    } else if not @map.has(point) {
+      fails :off_map
+    } else if fails problem {
+      (old self).is_verdict(point.as_area(), 1, problem)
+    } else {
+      (old self).is_verdict(point.as_area(), 1, none) and every other in 0..@levels() {
+        @is_resurveyed(old self, point.as_area(), [height], other)
+      }
+    }
+  }
+
   if @rule is not none {
     if level > 0 { fail :made_by_rule }
     if not @map.has(point) { fail :off_map }
@@ -491,11 +508,30 @@ pub fn Terrain.correct(edit self, point: Point, height: i32, level: Level = 0) f
 // order as a strip's. With a rule, each coarser cell that covers part of the area is made again,
 // and becomes a correction too.
 pub fn Terrain.correct_area(edit self, ground: Area, heights: [i32]) fails Problem {
+  claim if fails { identical(self, old self) }
+  claim if fails problem {
+    (old self).is_verdict(ground, heights.size, problem)
+  } else {
+    (old self).is_verdict(ground, heights.size, none)
+  }
+
+  claim if succeeds {
+    every level in 0..@levels() { @is_resurveyed(old self, ground, heights, level) }
+  }
+
   if @refusal(ground, heights.size) is some(problem) { fail problem }
   @rings[0].correct_area(ground, heights)
   rule = @rule else return
   for level in 1..@rings.size {
+    invariant every done in 0..level { @is_resurveyed(old self, ground, heights, done) }
+    invariant every rest in level..@levels() { @rings[rest] == (old @rings)[rest] }
+
     cells = ground.at_level(level)
+    proof area.levels_add_up(@map, level - 1)
+    proof area.stays_enclosed(@map, ground, level)
+    prove (old self).has_received(ground, level - 1) and (old self).has_received(ground, level)
+    prove @rings[level].has_all(cells)
+    prove @rings[level - 1].has_all(cells.under(@map.at_level(level - 1)))
     made = @rings[level - 1].coarser_heights(rule, cells, @map.at_level(level - 1))
     @rings[level].correct_area(cells, made)
   }
@@ -503,16 +539,33 @@ pub fn Terrain.correct_area(edit self, ground: Area, heights: [i32]) fails Probl
 
 // Returns the first reason why an area can't be corrected with this many heights, if there is one.
 fn Terrain.refusal(self, ground: Area, given: Size) -> Problem? {
+  claim @is_verdict(ground, given, result)
+
   if ground.is_empty() { return :empty_area }
   if not @map.encloses(ground) { return :off_map }
   levels = if @rule is none { 1 } else { @levels() }
+  prove every level in levels..@levels() {
+    @can_reach(ground, level) and @has_received(ground, level)
+  }
+
   for level in 0..levels {
-    if not @window(level).encloses(@needed(ground, level)) { return :out_of_reach }
+    invariant every finer in 0..level { @can_reach(ground, finer) }
+
+    cells = @needed(ground, level)
+    prove @can_reach(ground, level) == @window(level).encloses(cells) by {
+      prove @needs(ground, level, cells.south_west())
+      prove @needs(ground, level, Point { x: cells.east - 1, y: cells.north - 1 })
+    }
+
+    if not @window(level).encloses(cells) { return :out_of_reach }
   }
 
   // An area that's out of reach may have too many cells to count.
   if given != ground.cell_count() { return :wrong_area_size(ground.cell_count(), given) }
   for level in 0..levels {
+    invariant every finer in 0..level { @has_received(ground, finer) }
+
+    prove @has_received(ground, level) == @rings[level].gaps.is_all_loaded(@needed(ground, level))
     if not @rings[level].gaps.is_all_loaded(@needed(ground, level)) { return :not_arrived }
   }
 
@@ -521,7 +574,14 @@ fn Terrain.refusal(self, ground: Area, given: Size) -> Problem? {
 
 // Returns the cells of a level that correcting an area changes, or makes the next level's from.
 fn Terrain.needed(self, ground: Area, level: Level) -> Area {
+  require level < @levels(), level == 0 or @rule is not none
+  require not ground.is_empty(), @map.encloses(ground)
+  claim not result.is_empty()
+  claim every cell: Point { result.has(cell) == @needs(ground, level, cell) }
+
   if @rule is none or level + 1 == @levels() { return ground.at_level(level) }
+  proof area.levels_add_up(ground, level)
+  proof area.stays_enclosed(@map, ground, level)
   ground.at_level(level + 1).under(@map.at_level(level))
 }
 
