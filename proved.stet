@@ -1,9 +1,13 @@
 // Laws about several calls. This file is only here for its proofs, and users can't import it.
+
+part agreement
+
 import ./area { Area, Level, Point }
 import ./course { Course }
 import ./layout { Side }
 import ./placement { window }
-import ./terrain { Correction, Terrain }
+import ./ring { height_of }
+import ./terrain { Correction, Request, Rule, Terrain }
 
 // Ground that a window covers is also covered by the next coarser one.
 pub proof fn windows_nest(map: Area, centre: Point, side: Side, level: Level, point: Point) {

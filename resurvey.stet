@@ -11,7 +11,7 @@ internal spec fn Terrain.changes(self, ground: Area, level: Level, cell: Point) 
 }
 
 // An area needs the cells that it changes, and the cells on the map that those are made from.
-spec fn Terrain.needs(self, ground: Area, level: Level, cell: Point) -> Bool {
+internal spec fn Terrain.needs(self, ground: Area, level: Level, cell: Point) -> Bool {
   opaque
 
   @changes(ground, level, cell)
@@ -26,7 +26,7 @@ spec fn Terrain.can_reach(self, ground: Area, level: Level) -> Bool {
   }
 }
 
-spec fn Terrain.has_received(self, ground: Area, level: Level) -> Bool {
+internal spec fn Terrain.has_received(self, ground: Area, level: Level) -> Bool {
   every cell: Point {
     if @needs(ground, level, cell) { @state(level, cell).height() is not none }
   }
@@ -34,7 +34,7 @@ spec fn Terrain.has_received(self, ground: Area, level: Level) -> Bool {
 
 // Says that `answer` is the first reason to refuse an area with this many heights, or is none if
 // there's no reason.
-spec fn Terrain.is_verdict(self, ground: Area, given: Int, answer: Problem?) -> Bool {
+internal spec fn Terrain.is_verdict(self, ground: Area, given: Int, answer: Problem?) -> Bool {
   count = (ground.east - ground.west) * (ground.north - ground.south)
   if ground.is_empty() {
     answer is some(:empty_area)
@@ -52,7 +52,7 @@ spec fn Terrain.is_verdict(self, ground: Area, given: Int, answer: Problem?) -> 
 }
 
 // Says that an area has been corrected on one level, and that nothing else there has changed.
-spec fn Terrain.is_resurveyed(
+internal spec fn Terrain.is_resurveyed(
   self,
   before: Terrain,
   ground: Area,
@@ -67,7 +67,12 @@ spec fn Terrain.is_resurveyed(
     } else {
       @state(level, cell) is :corrected(height)
         and @rule is some(rule)
-        and rule.gives(@rings[level - 1].heights_under(cell), height)
+        and rule.gives(@heights_under(level, cell), height)
     }
   }
+}
+
+// The four cells under a coarser one, with none for any that has no height here.
+internal spec fn Terrain.heights_under(self, level: Level, cell: Point) -> [i32?; 4] {
+  @rings[level - 1].heights_under(cell)
 }

@@ -1,0 +1,270 @@
+// Proves that an office's levels never stop agreeing with its rule.
+
+part of proved
+
+type Saved = Map<(Level, Point), i32>
+
+// A strip that has been read. It may be delivered at any later time, and any number of times.
+type Answer { request: Request, heights: List<i32> }
+
+// A Terrain, the office's map, and the answers that are on their way from one to the other. Its
+// methods are the things that can happen to them, in any order.
+pub type Survey { ground: Terrain, rule: Rule, saved: Saved, answers: List<Answer> }
+  claim @ground.rule == some(@rule)
+  claim agrees(@ground, @saved, @rule)
+  claim is_in_step(@ground, @saved)
+  claim every answer in @answers { is_fresh(answer, @ground, @saved) }
+
+// A cell's height as queries show it, or else as it's saved.
+spec fn latest(ground: Terrain, saved: Saved, level: Level, cell: Point) -> i32? {
+  ground.state(level, cell).height() else saved.get((level, cell))
+}
+
+spec fn on_map(ground: Terrain, saved: Saved, level: Level, x: Int, y: Int) -> i32? {
+  map = ground.map.at_level(level)
+  is_inside = map.west <= x < map.east and map.south <= y < map.north
+  if is_inside { latest(ground, saved, level, Point { x, y }) } else { none }
+}
+
+spec fn latest_under(ground: Terrain, saved: Saved, level: Level, cell: Point) -> [i32?; 4] {
+  opaque
+
+  (x, y) = (2 * cell.x, 2 * cell.y)
+  [
+    on_map(ground, saved, level, x, y),
+    on_map(ground, saved, level, x + 1, y),
+    on_map(ground, saved, level, x, y + 1),
+    on_map(ground, saved, level, x + 1, y + 1),
+  ]
+}
+
+// Says that every coarser cell of the whole map is what the rule makes of the cells under it.
+spec fn agrees(ground: Terrain, saved: Saved, rule: Rule) -> Bool {
+  every level in 1..ground.levels() {
+    every cell: Point { agrees_at(ground, saved, rule, level, cell) }
+  }
+}
+
+spec fn agrees_at(ground: Terrain, saved: Saved, rule: Rule, level: Level, cell: Point) -> Bool {
+  opaque
+
+  if level > 0 and ground.map.at_level(level).has(cell) {
+    latest(ground, saved, level, cell) is some(height)
+      and rule.gives(latest_under(ground, saved, level - 1, cell), height)
+  } else {
+    true
+  }
+}
+
+// Says that a loaded height is the saved one, unless it's an unsaved correction.
+spec fn is_in_step(ground: Terrain, saved: Saved) -> Bool {
+  every level: Level {
+    every cell: Point {
+      if ground.state(level, cell) is :loaded(height) { saved.get((level, cell)) == height }
+    }
+  }
+}
+
+// Says that an answer has the saved heights of the cells that are still waiting for it.
+spec fn is_fresh(answer: Answer, ground: Terrain, saved: Saved) -> Bool {
+  request = answer.request
+  ground.is_past(request)
+    and answer.heights.size == request.area.columns() * request.area.rows()
+    and every cell: Point {
+      if ground.state(request.level, cell) == :asked(request) {
+        saved.get((request.level, cell)) == height_of(cell, request.area, answer.heights)
+      }
+    }
+}
+
+// Only a correction changes a latest height, so nothing else can spoil the agreement.
+proof fn still_agrees(before: Survey, ground: Terrain, saved: Saved) {
+  require ground.map == before.ground.map, ground.levels() == before.ground.levels()
+  require every level: Level {
+    every cell: Point {
+      latest(ground, saved, level, cell) == latest(before.ground, before.saved, level, cell)
+    }
+  }
+
+  claim agrees(ground, saved, before.rule)
+
+  prove every level: Level {
+    every cell: Point {
+      latest_under(ground, saved, level, cell)
+        == latest_under(before.ground, before.saved, level, cell)
+    }
+  }
+}
+
+// Starts from a Terrain with nothing loaded, such as a new one, and a saved map that agrees.
+pub fn Survey.new(take ground: Terrain, rule: Rule, take saved: Saved) -> Survey {
+  proved require ground.rule == some(rule) and agrees(ground, saved, rule)
+  proved require every level: Level {
+    every cell: Point { ground.state(level, cell) is :outside | :missing }
+  }
+
+  Survey { ground, rule, saved, answers: [] }
+}
+
+pub fn Survey.next_request(edit self) -> Request? {
+  request = @ground.next_request()
+  proof still_agrees(old self, @ground, @saved)
+  request
+}
+
+pub fn Survey.retry(edit self, request: Request) {
+  @ground.retry(request)
+  proof still_agrees(old self, @ground, @saved)
+}
+
+// The office reads a strip as it's saved now, at any time after it was requested.
+pub fn Survey.read(edit self, request: Request, heights: [i32]) {
+  proved require @ground.is_past(request) and heights.size == request.area.cell_count()
+  proved require every cell: Point {
+    if request.area.has(cell) {
+      @saved.get((request.level, cell)) == height_of(cell, request.area, heights)
+    }
+  }
+
+  @answers.push(Answer { request, heights })
+}
+
+pub fn Survey.deliver(edit self, index: Size) {
+  @ground.load(@answers[index].request, @answers[index].heights) catch _ {}
+  proof still_agrees(old self, @ground, @saved)
+}
+
+pub fn Survey.correct_area(edit self, ground: Area, heights: [i32]) {
+  @ground.correct_area(ground, heights)
+  proof agrees_after_correction(old self, @ground, ground, heights)
+}
+
+pub fn Survey.correct(edit self, point: Point, height: i32, level: Level) {
+  @ground.correct(point, height, level)
+  proof agrees_after_correction(old self, @ground, point.as_area(), [height])
+}
+
+pub fn Survey.move_to(edit self, position: Point, room: Int) {
+  source = @ground
+  var disk = Disk { room, calls: 0, saved: [] }
+  move_and_save(edit @ground, position, edit disk)
+  write(edit @saved, disk.saved, source)
+  proof still_agrees(old self, @ground, @saved)
+}
+
+pub fn Survey.flush(edit self, room: Int) {
+  // So the saved map agrees by itself.
+  claim if succeeds {
+    every level: Level {
+      every cell: Point {
+        latest(@ground, @saved, level, cell) == @saved.get((level, cell))
+      }
+    }
+  }
+
+  source = @ground
+  var disk = Disk { room, calls: 0, saved: [] }
+  flush_and_save(edit @ground, edit disk)
+  write(edit @saved, disk.saved, source)
+  proof still_agrees(old self, @ground, @saved)
+}
+
+// A save that fails may have written some of its corrections first.
+pub fn Survey.write_some(edit self, corrections: [Correction]) {
+  proved require every it in corrections { @ground.holds(it) }
+
+  write(edit @saved, corrections, @ground)
+  proof still_agrees(old self, @ground, @saved)
+}
+
+// Writes corrections that `source` held, so no two of them differ about a cell.
+fn write(edit saved: Saved, corrections: [Correction], source: Terrain) {
+  proved require every it in corrections { source.holds(it) }
+  claim is_written(saved, old saved, corrections, source)
+
+  for at, it in corrections {
+    invariant is_written(saved, old saved, corrections[..at], source)
+
+    saved[(it.level, it.cell)] = it.height
+  }
+}
+
+spec fn is_written(
+  saved: Saved,
+  before: Saved,
+  corrections: [Correction],
+  source: Terrain,
+) -> Bool {
+  every level: Level {
+    every cell: Point {
+      if source.state(level, cell) is :corrected(height)
+          and corrections.has(Correction { cell, height, level }) {
+        saved.get((level, cell)) == height
+      } else {
+        saved.get((level, cell)) == before.get((level, cell))
+      }
+    }
+  }
+}
+
+proof fn agrees_after_correction(before: Survey, now: Terrain, ground: Area, heights: [i32]) {
+  require now.map == before.ground.map,
+    now.levels() == before.ground.levels(),
+    now.rule == before.ground.rule
+  require before.ground.is_verdict(ground, heights.size, none)
+  require every level in 0..now.levels() {
+    now.is_resurveyed(before.ground, ground, heights, level)
+  }
+
+  claim agrees(now, before.saved, before.rule)
+
+  prove every level in 1..now.levels() {
+    every cell: Point { agrees_at(now, before.saved, before.rule, level, cell) }
+  } by {
+    cell_agrees(before, now, ground, heights, level, cell)
+  }
+}
+
+proof fn cell_agrees(
+  before: Survey,
+  now: Terrain,
+  ground: Area,
+  heights: [i32],
+  level: Level,
+  cell: Point,
+) {
+  require now.map == before.ground.map,
+    now.levels() == before.ground.levels(),
+    now.rule == before.ground.rule
+  require 1 <= level < now.levels(), not ground.is_empty()
+  require heights.size == ground.columns() * ground.rows()
+  require before.ground.has_received(ground, level - 1)
+  require now.is_resurveyed(before.ground, ground, heights, level)
+  require now.is_resurveyed(before.ground, ground, heights, level - 1)
+  claim agrees_at(now, before.saved, before.rule, level, cell)
+
+  area.levels_add_up(ground, level - 1)
+  prove agrees_at(before.ground, before.saved, before.rule, level, cell)
+  if now.changes(ground, level, cell) {
+    prove every under: Point {
+      if under.at_level(1) == cell {
+        (now.state(level - 1, under).height() is not none) == now.map.at_level(level - 1).has(under)
+      }
+    } by {
+      prove if under.at_level(1) == cell and now.map.at_level(level - 1).has(under) {
+        before.ground.needs(ground, level - 1, under)
+      }
+    }
+
+    prove latest_under(now, before.saved, level - 1, cell) == now.heights_under(level, cell)
+  } else {
+    prove every under: Point {
+      if under.at_level(1) == cell {
+        now.state(level - 1, under) == before.ground.state(level - 1, under)
+      }
+    }
+
+    prove latest_under(now, before.saved, level - 1, cell)
+      == latest_under(before.ground, before.saved, level - 1, cell)
+  }
+}
