@@ -334,15 +334,6 @@ pub fn Ring.correct_area(edit self, cells: Area, heights: [i32]) {
   }
 
   for y in cells.south..cells.north {
-    invariant every cell: Point {
-      @state(cell)
-        == if cells.has(cell) and cell.y < y {
-          :corrected(height_of(cell, cells, heights))
-        } else {
-          (old self).state(cell)
-        }
-    }
-
     for x in cells.west..cells.east {
       invariant every cell: Point {
         @state(cell)

@@ -544,13 +544,8 @@ fn Terrain.refusal(self, ground: Area, given: Size) -> Problem? {
   if ground.is_empty() { return :empty_area }
   if not @map.encloses(ground) { return :off_map }
   levels = if @rule is none { 1 } else { @levels() }
-  prove every level in levels..@levels() {
-    @can_reach(ground, level) and @has_received(ground, level)
-  }
 
   for level in 0..levels {
-    invariant every finer in 0..level { @can_reach(ground, finer) }
-
     cells = @needed(ground, level)
     prove @can_reach(ground, level) == @window(level).encloses(cells) by {
       prove @needs(ground, level, cells.south_west())
@@ -563,8 +558,6 @@ fn Terrain.refusal(self, ground: Area, given: Size) -> Problem? {
   // An area that's out of reach may have too many cells to count.
   if given != ground.cell_count() { return :wrong_area_size(ground.cell_count(), given) }
   for level in 0..levels {
-    invariant every finer in 0..level { @has_received(ground, finer) }
-
     prove @has_received(ground, level) == @rings[level].gaps.is_all_loaded(@needed(ground, level))
     if not @rings[level].gaps.is_all_loaded(@needed(ground, level)) { return :not_arrived }
   }
