@@ -101,4 +101,32 @@ fn main() {
   }
 
   report("catch up after a long stall", "cell", () => (answer_all(edit exact, buffer), 0))
+
+  // In a smaller window, even the ground under the vehicle can be out of reach.
+  if side >= 3 { time_scans(side, buffer) }
+}
+
+fn time_scans(side: Side, buffer: [i32]) {
+  var ground = Terrain(map, start, side, levels, rule: :mean)
+  _ = answer_all(edit ground, buffer)
+  window = ground.window(0)
+  scan = Area {
+    west: window.west + 1,
+    south: window.south + 1,
+    east: window.east - 1,
+    north: window.north - 1,
+  }
+
+  report("correct_area, with a rule", "cell", () => {
+    ground.correct_area(scan, buffer[..scan.cell_count()])
+    (scan.cell_count(), ground.unsaved())
+  })
+
+  report("correct, with a rule", "call", () => {
+    for i in 0..1_000_000 {
+      ground.correct(Point { ..start, x: scan.west + i % scan.columns() }, i32(i))
+    }
+
+    (1_000_000, ground.unsaved())
+  })
 }
