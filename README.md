@@ -50,18 +50,80 @@ fn main() {
 
 demo/main.stet drives across a pit, draws the levels and reads an area through its views.
 
+## Correcting a scan
+
+Say how the office makes each level from the next finer one, as `rule: :mean`, `:lowest` or
+`:highest`, and a correction is carried up to every level.
+
+```stet
+import mine/terrain { Area, Correction, Point, Request, Terrain }
+
+fn read_strip(request: Request, edit heights: List<i32>) {
+  heights.grow_by(request.area.cell_count(), 1000)
+}
+
+fn save(corrections: [Correction]) { Console.print("save {corrections.size} cells") }
+
+fn resurvey(edit ground: Terrain) {
+  ground.load_missing(read_strip)
+  stockpile = Area { west: 1000, south: 1000, east: 1003, north: 1002 }
+  ground.correct_area(stockpile, [1100, 1200, 1300, 1400, 1500, 1602])
+
+  ground.move_to(Point { x: 1100, y: 1000 }, save)  // save 6 cells
+  ground.load_missing(read_strip)
+  if ground.height_at(Point { x: 1000, y: 1000 }) is some(sample) {
+    Console.print("{sample.height} from level {sample.level}")  // 1300 from level 1
+  }
+}
+
+fn main() {
+  map = Area { west: 0, south: 0, east: 80_000, north: 50_000 }
+  var ground = Terrain(map, Point { x: 1000, y: 1000 }, side: 256, levels: 5, rule: :mean)
+  resurvey(edit ground) catch problem {
+    ground.flush(save)
+    fail problem
+  }
+
+  ground.flush(save)  // save 5 cells
+}
+```
+
+A coarser cell comes from the four cells directly under it, leaving out any that cover no ground on
+the map. A mean is rounded to the nearest unit on each level, and a half goes up, so -2.5 gives -2.
+Every coarser cell that covers part of the area is made again, finest level first, and is an ordinary
+correction even if its height is the same. With no rule, only the area's own cells change.
+
+An area needs its own cells. With a rule, it also needs each coarser cell that it would change, and
+the cells that those are made from. A refusal changes nothing, and gives the first reason that applies:
+
+| Problem | What it means |
+|-|-|
+| `:empty_area`, `:off_map` | The area has no cells, or reaches off the map. |
+| `:out_of_reach` | A needed cell is outside its level's window, so the vehicle has to come closer. |
+| `:wrong_area_size(expected, given)` | The number of heights is wrong. |
+| `:not_arrived` | A needed cell hasn't arrived, so load what's missing and try again. |
+
+**A cell at a window's edge can be out of reach** even though it's loaded, since a cell that shares its
+coarser cell may be outside. An area that's wider than the side is never in reach, so correct it in
+parts. With a rule, the cell under the vehicle is always in reach if `lead + slack + 1` is less than
+half of the side, as it is by default for a side of 5 or more.
+
+With a rule, `correct` on level 0 is `correct_area` for one cell, with the same reasons, and on any
+other level it fails with `:made_by_rule`. With no rule, its only reason is `:not_loaded`.
+
 ## Calls
 
 | Call | What it does |
 |-|-|
-| `Terrain(map, start, side, levels, lead, slack)` | Makes up to 32 windows of up to 32,768 cells a side. The side needn't be a power of two. |
+| `Terrain(map, start, side, levels, lead, slack, rule)` | Makes up to 32 windows of up to 32,768 cells a side. The side needn't be a power of two. |
 | `move_to(position, save)` | Hands `save` the corrections that are about to leave, and then moves. If `save` fails, nothing changes. |
 | `load_missing(read)` | Reads every missing strip, while you wait. |
 | `next_request()` | Returns one strip to read in the background, most urgent first. |
 | `load(request, heights)`, `retry(request)` | Answers a request, or gives it up so that it's offered again. Answers may come late, twice or out of order. |
 | `height_at(point)` | Returns the height from the finest level that's loaded there, and that level. |
 | `patch(area)`, `patch_at_level(area, level)` | Lends an area from the finest level that has all of it, or from the one you name. Its `views()` are one to four rectangles, and a view's `row(y)` is a slice of the ring itself. |
-| `correct(point, height, level = 0)` | Changes one loaded cell of one level. |
+| `correct(point, height, level = 0)` | Changes one loaded cell. With no rule, that's on one level only. |
+| `correct_area(area, heights)` | Changes every cell of an area of level 0, or none. The heights are in a strip's order. |
 | `flush(save)`, `unsaved()` | Saves, or counts, the corrections that are still held. |
 | `position()`, `levels()`, `window(level)`, `is_loaded()` | Say where the vehicle and the windows are, and whether anything is missing. |
 
@@ -90,7 +152,9 @@ demo/main.stet drives across a pit, draws the levels and reads an area through i
 ## Memory and speed
 
 The windows take 4⅛ bytes a cell, allocated at the start. A read needs a buffer for its strip, which
-at first is a whole window, and a save needs a list of its corrections.
+at first is a whole window, and a save needs a list of its corrections. With a rule, a correction
+needs a buffer about a quarter the size of its heights. Its work grows with its area and the number of
+levels, and not with the side.
 
 If you read in the background, limit how many requests are out at once, say to eight. Queries and
 `next_request` look through every strip that hasn't arrived, and strips that are out can't be merged.
@@ -106,17 +170,28 @@ They vary by up to a factor of two between runs.
 | `height_at`, at random across all the levels, missing the cache | 60 ns |
 | `patch` | 25 ns |
 | `correct`, and handing that correction back | 12 ns and 15 ns |
+| With a rule, `correct`, and each cell of a large `correct_area` | 220 ns and 6 ns |
 
 ## What's proved
 
 These hold for any side and number of levels, after any sequence of calls. The claims are in
-terrain.stet, proved.stet and wavering.stet.
+terrain.stet, resurvey.stet, proved.stet, agreement.stet and wavering.stet.
 
 **Corrections**
-- `correct` is accepted exactly when its point is on the map and its cell is loaded. That cell is then
-  unsaved, whatever height it had, and no other cell changes.
+- With no rule, `correct` is accepted exactly when its point is on the map and its cell is loaded. That
+  cell is then unsaved, whatever height it had, and no other cell changes.
+- `correct_area` is refused for the first of the reasons above that applies, and is otherwise accepted.
+  Each of its cells is then unsaved, with its own height. With a rule, so is each coarser cell that
+  covers part of it, with the height that the rule gives. No other cell changes.
+- With a rule, `correct` does the same for one cell of level 0, and refuses any other level.
+- A refused correction changes nothing.
+- If the office's levels agreed with the rule, they still agree after any corrections, moves, late or
+  repeated answers and failed saves: in the heights that are loaded, taken with the saved ones for the
+  rest, and in the saved map alone after a flush. That's for an office that stores what `save` is given,
+  reads what's stored, and has no other writer.
 - A move hands `save` just the unsaved corrections that leave, and a flush hands it all of them, each
-  once and with its last height. No call but these and `correct` changes or drops a correction.
+  once and with its last height. No call but these, `correct` and `correct_area` changes or drops a
+  correction.
 - `save` is called at most once, and never with an empty list. If it fails, nothing changes.
 - If `unsaved()` is zero, there's nothing to save.
 
@@ -155,7 +230,9 @@ terrain.stet, proved.stet and wavering.stet.
 ## What's only tested
 
 - That `load_missing` stores the heights that your `read` gave, and only fails if `read` fails or gives
-  the wrong number of them.
+  the wrong number of them. So the levels' agreement is proved for `next_request` and `load`, and rests
+  on this for `load_missing`.
+- That the cell under the vehicle is in reach, within the limit above.
 - That the centre leads the vehicle and swings round after a turn. Only its distance from the vehicle
   is proved.
 - That strips ahead come before those beside and behind. The strip that ranks best is proved to be
@@ -164,5 +241,5 @@ terrain.stet, proved.stet and wavering.stet.
 - That moves with no request between them add up to a few strips, and so do requests that are given up.
 - The order of a patch's views, and the exact count that `unsaved()` gives.
 
-tests/model.tests also runs random drives, with late answers and failed saves, beside a plain model.
-test/readme.sh runs the example above, with and without a failed read.
+tests/model.tests also runs random drives, with scans, late answers and failed saves, beside a plain
+model. test/readme.sh runs both examples above, with and without a failed read.

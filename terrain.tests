@@ -359,6 +359,18 @@ test "a coarser window's edge puts a cell out of reach too, even while a finer s
   expect terrain.correct(at(1, 1), 5) fails :out_of_reach
 }
 
+test "the cell under the vehicle is in reach if lead and slack leave one cell to spare" (
+  hops: [(Hop, Hop); 20],
+) {
+  (side, lead, slack) = each((3, 0, 0), (4, 0, 0), (5, 1, 0), (8, 0, 2), (16, 4, 2))
+  var terrain = Terrain(mine, at(0, 0), side, 5, lead, slack, :mean)
+  for (east, north) in hops {
+    terrain.drive(terrain.position().x + east, terrain.position().y + north)
+    terrain.load_flat()
+    expect terrain.correct(terrain.position(), 7) succeeds
+  }
+}
+
 test "a correction waits for the coarsest level, and a second answer doesn't undo it" {
   var terrain = Terrain(pit, at(0, 0), 8, 3, lead: 0, slack: 0, rule: :mean)
   requests = terrain.requests()
