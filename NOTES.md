@@ -1,7 +1,14 @@
 # Notes
 
 ## Open questions about the spec
-None.
+- **Which wins when the office has new heights for a cell with an unsaved correction?** The ticket on
+  blasts doesn't say, and a Terrain can't tell which is newer. Dropping the correction would break
+  rule 3, so `mark_stale` takes a `save` and hands it back first, and the cell is then read again. The
+  office decides what to keep. One that just stores it writes over its own new height.
+- **Can the office make an area's coarser cells again when it's handed such corrections?** We assume so.
+  With a rule, a correction near a blast shares coarser cells with it, and neither side's height for
+  those is right. A Terrain can't mend them, since the cells under them may be outside its windows. So
+  it hands back the corrections that they're made from too, and rule 9 rests on the office from there.
 
 ## Rules that must always hold
 1. A query never gives me a height left over from another place, or one that hasn't arrived yet.
@@ -15,8 +22,12 @@ None.
 7. The views of an area, at most four, show each of its cells once and show no others.
 8. If the ground under the vehicle is missing, it's requested before any other.
 9. If the office's levels agreed with the rule that I gave, they still agree after any corrections,
-   moves and late answers: in all that queries show, and in the saved map after a flush.
+   moves and late answers: in all that queries show, and in the saved map after a flush. New
+   heights keep that too, if the office makes the area's coarser cells from what it has been handed.
 10. A correction is made whole or not at all. A refusal changes nothing.
+11. Once I've said that an area has new heights, no query gives me a height for it that was read
+    before then.
+12. A loaded cell that covers none of that area stays loaded, and isn't read again.
 
 ## Other rules
 - For the order of requests, the direction of travel is that of the last move that went anywhere.
@@ -26,13 +37,17 @@ None.
 - If the vehicle is in a corner of the new ground, that corner comes with the northern or southern strip.
 - Moves with no request between them add up, to at most four new strips for each level.
 - Strips that were given up are merged into at most four for each level, unless a strip that's loaded
-  or still out lies beyond them. They're never merged with new ground.
+  or still out lies beyond them, or a stale area has cut into them. They may be merged with stale
+  ground, but never with new ground.
+- A stale area is one strip on each level, or several where part of it was missing already. A request
+  that's out still fills its cells that cover none of the area.
+- If `mark_stale`'s save fails, nothing changes, so the old ground shows until a call succeeds.
 - The vehicle may leave the map. The windows are cut off at its edge, and may be empty.
 - A point off the map has no height, even where a coarse cell reaches over the edge. An area that's
   empty or partly off the map has no patch.
 - `lead` and `slack` have to add up to less than half of the side, and the map can't be empty.
 - An answer of the wrong size is refused, and its request stays open.
-- `save` is called at most once for a move or a flush, and never with an empty list.
+- `save` is called at most once for a move, a flush or a stale area, and never with an empty list.
 - A correction is handed back even if it set the height that the cell already had. So is a coarser
   cell that the rule made again.
 - An empty area and one that's off the map have a reason each. One that's both is refused as empty.
