@@ -7,9 +7,9 @@ pub type Request { pub readonly level: Level, pub readonly area: Area, ticket: I
 
 // A strip that hasn't arrived. It has no request until it's asked for, or if that was given up.
 //
-// While it has a request, it only shrinks, as its cells leave the window. So an answer can only
-// fill cells that have been waiting since it was asked for, and none of those can have been
-// corrected.
+// While it has a request, it only loses cells, as they leave the window or go stale. That may cut
+// it into several gaps with the same request. So an answer can only fill cells that have been
+// waiting since it was asked for, and none of those can have been corrected.
 type Gap { area: Area, request: Request? }
 
 // Every cell of `requested` is either loaded or in one gap, and nobody has asked for the rest of
@@ -31,13 +31,11 @@ pub type Gaps {
   claim are_apart(@list)
   claim every method { @level == old @level and @last_ticket >= old @last_ticket }
 
-// No two gaps share a cell or a request.
+// No two gaps share a cell.
 spec fn are_apart(gaps: [Gap]) -> Bool {
   every i, a in gaps {
     every j, b in gaps {
-      if i != j {
-        not a.area.overlaps(b.area) and (a.request is none or a.request != b.request)
-      }
+      if i != j { not a.area.overlaps(b.area) }
     }
   }
 }
@@ -132,6 +130,33 @@ pub fn Gaps.move_to(edit self, window: Area) {
   @requested = @requested.within(window)
   for edit gap in @list { gap.area = gap.area.within(window) }
   @list.retain(gap => not gap.area.is_empty())
+}
+
+// Makes some cells missing, whether they were loaded or asked for. Those that are missing already
+// keep their strips, so a second call changes nothing.
+pub fn Gaps.unload(edit self, cells: Area) {
+  stale = cells.within(@requested)
+  if stale.is_empty() { return }
+  var added: List<Gap> = [Gap { area: stale, request: none }]
+  for gap in @list {
+    if gap.request is none { cut_out(edit added, gap.area) }
+  }
+
+  for gap in added {
+    cut_out(edit @list, gap.area)
+    @list.push(gap)
+  }
+}
+
+// Takes an area's cells out of some gaps. What's left of each one keeps its request.
+fn cut_out(edit gaps: List<Gap>, hole: Area) {
+  for index in reverse 0..gaps.size {
+    if gaps[index].area.within(hole).is_empty() { continue }
+    gap = gaps.remove(index)
+    for strip in gap.area.without(hole) {
+      if not strip.is_empty() { gaps.push(Gap { ..gap, area: strip }) }
+    }
+  }
 }
 
 pub data Offer { level: Level, strip: Area, priority: (Int, Int, Int) }
@@ -231,7 +256,7 @@ pub fn Gaps.request(edit self, strip: Area) -> Request {
   request
 }
 
-// Removes the gap that a request was for and returns it, unless none of it is still waiting.
+// Removes one of the gaps that are waiting for a request and returns it, unless there are no more.
 pub fn Gaps.close(edit self, request: Request) -> Area? {
   claim if result is some(area) { request.area.encloses(area) } else { identical(self, old self) }
   claim if result is some(area) {
@@ -248,14 +273,18 @@ pub fn Gaps.close(edit self, request: Request) -> Area? {
     if result is some(area) and area.has(cell) {
       (old self).status(cell) == :asked(request) and @status(cell) is :loaded
     } else {
-      (old self).status(cell) != :asked(request) and @status(cell) == (old self).status(cell)
+      @status(cell) == (old self).status(cell)
     }
+  }
+
+  claim if result is none {
+    every cell: Point { @status(cell) != :asked(request) }
   }
 
   @list.remove(try @find(request)).area
 }
 
-// Gives up on a request, so that what's left of its gap is offered again.
+// Gives up on a request, so that what's left of its strip is offered again.
 pub fn Gaps.reopen(edit self, request: Request) {
   claim every cell: Point { @is_loaded(cell) == (old self).is_loaded(cell) }
   claim every cell: Point {
@@ -263,8 +292,11 @@ pub fn Gaps.reopen(edit self, request: Request) {
     @status(cell) == if was == :asked(request) { :missing } else { was }
   }
 
-  index = @find(request) else return
-  @list[index].request = none
+  first = @find(request) else return
+  for index in first..@list.size {
+    if @list[index].request == request { @list[index].request = none }
+  }
+
   @merge_outer_gaps()
 }
 

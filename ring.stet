@@ -158,6 +158,13 @@ pub spec fn Ring.is_moved(self, before: Ring, area: Area) -> Bool {
     and every cell: Point { @state(cell) == before.state(cell).moved(area.has(cell)) }
 }
 
+// Makes those of some cells that are in the window missing. Their corrections have to be saved
+// first.
+pub fn Ring.unload(edit self, cells: Area) {
+  unmark(edit @corrected, @layout, cells.within(@area()))
+  @gaps.unload(cells)
+}
+
 pub fn Ring.put_on_offer(edit self, cell: Point) {
   claim every other: Point { @state(other) == (old self).state(other) }
   claim if @state(cell) is :missing { @gaps.is_on_offer(cell) }
@@ -213,8 +220,9 @@ pub fn Ring.load(edit self, request: Request, heights: [i32]) {
     only_loaded_cells_are_marked(self, cell)
   }
 
-  waiting = @gaps.close(request) else return
-  store(edit @heights, @layout, waiting, request.area, heights)
+  while @gaps.close(request) is some(waiting) {
+    store(edit @heights, @layout, waiting, request.area, heights)
+  }
 }
 
 proof fn only_loaded_cells_are_marked(ring: Ring, cell: Point) {
