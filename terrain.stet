@@ -95,8 +95,8 @@ pub type Terrain {
     }
   }
 
-  // Only these four can touch a correction.
-  claim every pub method except [move_to, flush, correct, correct_area] {
+  // Only these five can touch a correction.
+  claim every pub method except [move_to, flush, correct, correct_area, mark_stale] {
     every it: Correction { @holds(it) == (old self).holds(it) }
   }
 
@@ -383,6 +383,30 @@ pub fn Terrain.load_missing<E>(edit self, read: fn(Request, edit List<i32>) fail
       fail problem
     }
   }
+}
+
+// Says that the office has new heights for an area of level 0. On every level, the cells that cover
+// part of it go missing, and no answer to an earlier request fills them. The area may be of any
+// size, and what's off the map or outside the windows is ignored.
+//
+// If any of those cells has an unsaved correction, it first calls `save` once with all of them. If
+// that fails, nothing changes.
+pub fn Terrain.mark_stale<E>(edit self, ground: Area, save: fn([Correction]) fails E) fails E {
+  // A coarse cell can reach over the map's edge.
+  stale = ground.within(@map)
+  if stale.is_empty() { return }
+  corrections = @corrections_for(stale)
+  if not corrections.is_empty() { save(corrections) }
+  for level, edit ring in @rings { ring.unload(stale.at_level(level)) }
+}
+
+fn Terrain.corrections_for(self, stale: Area) -> List<Correction> {
+  var corrections = List<Correction>()
+  for level, ring in @rings {
+    ring.list_corrections(stale.at_level(level).within(ring.area()), edit corrections)
+  }
+
+  corrections
 }
 
 // Says whether every cell of every window is loaded.

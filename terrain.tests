@@ -419,6 +419,152 @@ test "a correction reaches all 32 levels at the corners of the largest map" {
     == List.filled_by(32, level => Correction { cell: corner.at_level(level), height: 7, level })
 }
 
+// Says that an area has new heights, and returns what was handed back for saving.
+fn Terrain.blast(edit self, ground: Area) -> ignorable List<Correction> {
+  var saved = List<Correction>()
+  @mark_stale(ground, corrections => saved.extend(corrections))
+  saved
+}
+
+fn Terrain.answer_flat(edit self, requests: [Request], height: i32) {
+  for request in requests {
+    @load(request, List.filled(request.area.cell_count(), height))
+  }
+}
+
+test "a stale area has no heights until the cells that cover it are read again" {
+  var terrain = flat_terrain()
+  terrain.blast(box(1, 1, 3, 2))
+  expect terrain.height_at(at(1, 1)) is none and not terrain.is_loaded()
+  expect terrain.height_at(at(0, 0)) == Sample { height: 1000, level: 0 }
+  requests = terrain.requests()
+  expect strips(requests) == [(2, box(0, 0, 1, 1)), (1, box(0, 0, 2, 1)), (0, box(1, 1, 3, 2))]
+  terrain.answer_flat(requests, 900)
+  expect terrain.height_at(at(1, 1)) == Sample { height: 900, level: 0 }
+  expect terrain.height_at(at(0, 0)) == Sample { height: 1000, level: 0 }
+}
+
+test "a distant stale area is only read on the level that reaches it" {
+  var terrain = flat_terrain()
+  terrain.blast(box(10, 0, 11, 1))
+  requests = terrain.requests()
+  expect strips(requests) == [(2, box(2, 0, 3, 1))]
+  expect terrain.height_at(at(8, 3)) is none
+  expect terrain.height_at(at(12, 0)) == Sample { height: 1000, level: 2 }
+  terrain.answer_flat(requests, 900)
+  expect terrain.height_at(at(8, 3)) == Sample { height: 900, level: 2 }
+  expect terrain.height_at(at(12, 0)) == Sample { height: 1000, level: 2 }
+}
+
+test "an area that's marked twice is requested once, and any level that arrives stands in" {
+  var terrain = flat_terrain()
+  cell = box(-1, -1, 0, 0)
+  terrain.blast(cell)
+  terrain.blast(cell)
+  requests = terrain.requests()
+  expect strips(requests) == [(2, cell), (1, cell), (0, cell)]
+  expect terrain.patch(box(-2, -2, 0, 0)) is none
+  terrain.answer_flat([requests[1]], 900)
+  expect terrain.height_at(at(-1, -1)) == Sample { height: 900, level: 1 }
+  expect terrain.patch(box(-2, -2, 0, 0))?.level == 1
+}
+
+test "marking an area again changes nothing, even after another that overlaps it" {
+  var terrain = if each(true, false) { loaded_terrain() } else { empty_terrain() }
+  _ = terrain.requests()
+  terrain.blast(box(-3, -1, 3, 1))
+  terrain.blast(box(-1, -3, 1, 3))
+  once = terrain
+  terrain.blast(each(box(-3, -1, 3, 1), box(-1, -3, 1, 3)))
+  expect terrain == once
+}
+
+test "the largest stale area has each whole window read once" {
+  far = area.max_coordinate
+  everywhere = box(-far, -far, far, far)
+  var terrain = flat_terrain(map: each(pit, everywhere))
+  terrain.blast(everywhere)
+  for cell in 0..40 * 40 {
+    expect terrain.height_at(at(cell % 40 - 20, cell / 40 - 20)) is none
+  }
+
+  whole = box(-4, -4, 4, 4)
+  expect strips(terrain.requests()) == [(2, whole), (1, whole), (0, whole)]
+}
+
+test "a stale area that's empty, off the map or outside every window changes nothing" {
+  var terrain = flat_terrain()
+  terrain.correct(at(0, 0), 5)
+  before = terrain
+  expect terrain.blast(each(box(0, 0, 0, 5), box(50, 50, 60, 60), box(200, 0, 300, 5))).is_empty()
+  expect terrain == before and terrain.is_loaded() and terrain.next_request() is none
+}
+
+test "the part of a stale area that's off the map is ignored, even under a coarse cell" {
+  var terrain = flat_terrain(map: box(0, 0, 5, 5), start: at(2, 2))
+  before = terrain
+  terrain.blast(box(5, 0, 6, 1))
+  expect terrain == before
+  terrain.blast(box(4, 0, 9, 1))
+  expect strips(terrain.requests()).sorted_by(it => it.0)
+    == [(0, box(4, 0, 5, 1)), (1, box(2, 0, 3, 1)), (2, box(1, 0, 2, 1))]
+}
+
+test "an answer to an earlier request fills all but the stale cells" {
+  var terrain = empty_terrain(pit)
+  early = terrain.requests()
+  terrain.blast(box(1, 1, 2, 2))
+  terrain.answer_flat(early, 1000)
+  expect terrain.height_at(at(1, 1)) is none
+  expect terrain.height_at(at(0, 0)) == Sample { height: 1000, level: 0 }
+  terrain.load_flat(900)
+  expect terrain.height_at(at(1, 1)) == Sample { height: 900, level: 0 }
+  loaded = terrain
+  terrain.answer_flat(early, 1000)
+  expect terrain == loaded
+}
+
+test "after a second blast, the first one's answers don't fill the same strips" {
+  var terrain = flat_terrain()
+  terrain.blast(box(1, 1, 2, 2))
+  first = terrain.requests()
+  terrain.blast(box(1, 1, 2, 2))
+  second = terrain.requests()
+  terrain.answer_flat(first, 900)
+  expect strips(first) == strips(second) and terrain.height_at(at(1, 1)) is none
+  terrain.answer_flat(second, 800)
+  expect terrain.height_at(at(1, 1)) == Sample { height: 800, level: 0 }
+}
+
+test "stale cells that leave aren't requested, and those behind wait for the ground ahead" {
+  var terrain = flat_terrain()
+  terrain.blast(box(-4, 0, -3, 1))
+  terrain.drive(2, 0)
+  expect strips(terrain.requests())
+    == [(0, box(4, -4, 6, 4)), (1, box(4, -4, 5, 4)), (2, box(-1, 0, 0, 1)), (1, box(-2, 0, -1, 1))]
+}
+
+test "a stale cell's correction is handed back once, and the others stay unsaved" {
+  var terrain = flat_terrain()
+  terrain.correct(at(1, 1), 5)
+  terrain.correct(at(0, 1), 6)
+  terrain.correct(at(3, 3), 7, level: 2)
+  expect terrain.blast(box(1, 1, 2, 2)) == [corrected(0, 1, 1, 5), corrected(2, 0, 0, 7)]
+  expect terrain.height_at(at(1, 1)) is none and terrain.blast(box(1, 1, 2, 2)).is_empty()
+  terrain.load_flat(900)
+  expect terrain.height_at(at(1, 1))?.height == 900
+  expect terrain.flushed() == [corrected(0, 0, 1, 6)]
+}
+
+test "if a stale cell's correction can't be saved, nothing changes" {
+  var terrain = flat_terrain()
+  terrain.correct(at(1, 1), 5)
+  before = terrain
+  expect terrain.mark_stale(box(1, 1, 2, 2), _ => fail DiskFull {}) fails DiskFull {}
+  expect terrain == before
+  expect terrain.mark_stale(box(2, 2, 3, 3), _ => fail DiskFull {}) succeeds
+}
+
 fn view_areas(patch: Patch) -> List<Area> { patch.views().map(view => view.area) }
 
 test "an area comes in one, two or four views, as the array wraps" {
