@@ -104,10 +104,14 @@ proof fn lowest_bit(word: u64) {
   }
 }
 
-pub fn Ring.mark_saved(edit self) {
-  claim every cell: Point { @state(cell) == (old self).state(cell).saved() }
+pub fn Ring.mark_saved(edit self, area: Area) {
+  require @area().encloses(area)
+  claim every cell: Point {
+    spec was = (old self).state(cell)
+    @state(cell) == if area.has(cell) { was.saved() } else { was }
+  }
 
-  unmark(edit @corrected, @layout, @layout.area)
+  unmark(edit @corrected, @layout, area)
 }
 
 fn unmark_outside(edit marks: Marks, layout: Layout, area: Area) {

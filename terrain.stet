@@ -389,24 +389,34 @@ pub fn Terrain.load_missing<E>(edit self, read: fn(Request, edit List<i32>) fail
 // part of it go missing, and no answer to an earlier request fills them. The area may be of any
 // size, and what's off the map or outside the windows is ignored.
 //
-// If any of those cells has an unsaved correction, it first calls `save` once with all of them. If
-// that fails, nothing changes.
+// If any of those cells has an unsaved correction, it first calls `save` once with all of them.
+// With a rule, that includes the cells that they're made from, so that the office can make them
+// again. If `save` fails, nothing changes.
 pub fn Terrain.mark_stale<E>(edit self, ground: Area, save: fn([Correction]) fails E) fails E {
   // A coarse cell can reach over the map's edge.
   stale = ground.within(@map)
   if stale.is_empty() { return }
   corrections = @corrections_for(stale)
   if not corrections.is_empty() { save(corrections) }
-  for level, edit ring in @rings { ring.unload(stale.at_level(level)) }
+  for level in 0..@rings.size {
+    @rings[level].mark_saved(@cells_to_save(stale, level))
+    @rings[level].unload(stale.at_level(level))
+  }
 }
 
 fn Terrain.corrections_for(self, stale: Area) -> List<Correction> {
   var corrections = List<Correction>()
   for level, ring in @rings {
-    ring.list_corrections(stale.at_level(level).within(ring.area()), edit corrections)
+    ring.list_corrections(@cells_to_save(stale, level), edit corrections)
   }
 
   corrections
+}
+
+// Returns the cells of a level's window whose corrections a stale area hands back.
+fn Terrain.cells_to_save(self, stale: Area, level: Level) -> Area {
+  cells = if @rule is none { stale.at_level(level) } else { @needed(stale, level) }
+  cells.within(@window(level))
 }
 
 // Says whether every cell of every window is loaded.
@@ -624,7 +634,7 @@ pub fn Terrain.flush<E>(edit self, save: fn([Correction]) fails E) fails E {
 
   corrections = @corrections()
   if not corrections.is_empty() { save(corrections) }
-  for edit ring in @rings { ring.mark_saved() }
+  for edit ring in @rings { ring.mark_saved(ring.area()) }
 }
 
 fn Terrain.corrections(self) -> List<Correction> {

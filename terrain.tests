@@ -565,6 +565,30 @@ test "if a stale cell's correction can't be saved, nothing changes" {
   expect terrain.mark_stale(box(2, 2, 3, 3), _ => fail DiskFull {}) succeeds
 }
 
+test "with a rule, the corrections that a stale cell is made from are handed back, and stay" {
+  var terrain = flat_terrain(:mean)
+  terrain.correct(at(1, 1), 1400)
+  terrain.correct(at(3, 3), 1800)
+  expect terrain.blast(box(0, 0, 1, 1)) == [
+    corrected(0, 1, 1, 1400),
+    corrected(1, 0, 0, 1100),
+    corrected(1, 1, 1, 1200),
+    corrected(2, 0, 0, 1075),
+  ]
+
+  expect strips(terrain.requests()) == [2, 1, 0].map(level => (level, box(0, 0, 1, 1)))
+  expect terrain.cell(0, 1, 1) == 1400 and terrain.cell(1, 1, 1) == 1200
+  expect terrain.flushed() == [corrected(0, 3, 3, 1800)]
+}
+
+test "with a rule, a correction beside a stale area waits for the new heights" {
+  var terrain = flat_terrain(:mean)
+  terrain.blast(box(0, 0, 1, 1))
+  expect terrain.correct(at(3, 3), 2000) fails :not_arrived
+  terrain.load_flat(900)
+  expect terrain.correct(at(3, 3), 2000) succeeds
+}
+
 fn view_areas(patch: Patch) -> List<Area> { patch.views().map(view => view.area) }
 
 test "an area comes in one, two or four views, as the array wraps" {
