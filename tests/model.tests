@@ -15,7 +15,7 @@ type World {
   terrain: Terrain,
   cells: Map<Cell, State> = Map(),
   disk: Map<Cell, i32> = Map(),
-  latest: Map<Cell, i32> = Map(),  // Every correction that was accepted, saved or not.
+  latest: Map<Cell, i32> = Map(),  // Every accepted correction, saved or not, and every new height.
   answers: List<Answer> = [],
 }
 
@@ -62,11 +62,11 @@ fn made_from(rule: Rule, heights: [i32]) -> i32 {
   }
 }
 
-// Returns the coarser cells that cover part of an area, finest first.
-fn cells_above(ground: Area, levels: Int) -> List<Cell> {
+// Returns the coarser cells that cover any of some cells of level 0, finest first.
+fn cells_above(own: [Cell], levels: Int) -> List<Cell> {
   var cells = Set<Cell>()
   for level in 1..levels {
-    for it in cells_of(ground, 0) { cells.add(cell_under(Point { x: it.x, y: it.y }, level)) }
+    for it in own { cells.add(cell_under(Point { x: it.x, y: it.y }, level)) }
   }
 
   cells.keys()
@@ -94,7 +94,7 @@ fn World.new(
 fn World.made_afresh(self) -> Map<Cell, i32> {
   rule = @terrain.rule else panic("the office has no rule")
   var heights = Map.of(cells_of(@terrain.map, 0), it => (it, @disk.get(it) else original(it)))
-  for cell in cells_above(@terrain.map, @terrain.levels()) {
+  for cell in cells_above(cells_of(@terrain.map, 0), @terrain.levels()) {
     height = made_from(rule, sources(@terrain.map, cell).map(it => heights[it]))
     heights[cell] = height
   }
@@ -233,7 +233,7 @@ fn World.resurvey(edit self, ground: Area, heights: [i32]) -> Problem? {
   own = cells_of(ground, 0)
   if own.is_empty() { return :empty_area }
   if not own.all(it => is_in(@terrain.map, it.x, it.y)) { return :off_map }
-  above = cells_above(ground, if @terrain.rule is none { 1 } else { @terrain.levels() })
+  above = cells_above(own, if @terrain.rule is none { 1 } else { @terrain.levels() })
   needed = own + above + above.flat_map(cell => sources(@terrain.map, cell))
   if not needed.all(cell => @cells.has(cell)) { return :out_of_reach }
   if heights.size != own.size { return :wrong_area_size(own.size, heights.size) }
@@ -274,6 +274,39 @@ fn World.correct(edit self, point: Point, level: Int, height: i32) {
 
   @terrain.correct(point, height, level)
   @set(cell, height)
+}
+
+// The office has new heights for an area. They replace any corrections there, and with a rule it
+// makes the coarser cells from what it has been handed.
+fn World.blast(edit self, ground: Area, height: i32, is_disk_full: Bool) {
+  var saver = Saver { is_disk_full }
+  before = @terrain
+  _ = @terrain.mark_stale(ground, corrections => saver.save(corrections)) catch _ {}
+  if saver.has_failed {
+    expect @terrain == before
+    return
+  }
+
+  own = cells_of(ground, 0).filter(it => is_in(@terrain.map, it.x, it.y))
+  above = cells_above(own, @terrain.levels())
+  under =
+    above.flat_map(cell => if @terrain.rule is none { [] } else { sources(@terrain.map, cell) })
+  @save(own + above + under, saver.saved)
+  for cell in own + above {
+    new_height = if cell.level > 0 and @terrain.rule is some(rule) {
+      made_from(rule, sources(@terrain.map, cell).map(it => @disk[it]))
+    } else {
+      height
+    }
+
+    @disk[cell] = new_height
+    @latest[cell] = new_height
+    if @cells.has(cell) { @cells[cell] = :missing }
+  }
+
+  once = @terrain
+  @terrain.mark_stale(ground, _ => panic("a correction was handed back twice"))
+  expect @terrain == once
 }
 
 fn World.check_point(self, point: Point) {
@@ -325,6 +358,7 @@ type Step =
   | correct(Int, Int, Int)
   | confirm(Int, Int, Int)  // Corrects a cell to the height that it has.
   | scan(Area, List<i32>)
+  | blast(Area, Bool)
   | flush(Bool)
 
 fn World.near(self, east: Int, north: Int) -> Point {
@@ -343,6 +377,7 @@ fn World.take_step(edit self, step: Step, number: Int) {
       @correct(point, level, @height(cell_under(point, level)) else 0)
     }
     :scan(ground, heights) => @correct_area(ground, heights)
+    :blast(ground, is_disk_full) => @blast(ground, i32(20_000_000 + number), is_disk_full)
     :flush(is_disk_full) => @flush(is_disk_full)
   }
 
@@ -356,7 +391,7 @@ fn World.random_step(self, edit rng: random.Rng) -> Step {
   side = @terrain.side
   level = rng.below(@terrain.levels())
   home = @terrain.position()
-  match rng.below(32) {
+  match rng.below(35) {
     0..=4 => :drive(spread(edit rng, 2), spread(edit rng, 2), rng.below(5) == 0)
     5 => :drive(spread(edit rng, side + 1), spread(edit rng, side + 1), rng.below(5) == 0)
     6 => :drive(spread(edit rng, 3) - home.x, favorite_row(edit rng, @terrain.map) - home.y, false)
@@ -366,6 +401,7 @@ fn World.random_step(self, edit rng: random.Rng) -> Step {
     17 => :flush(rng.below(5) == 0)
     18 | 19 => :confirm(spread(edit rng, 1 << level), spread(edit rng, 1 << level), level)
     20..=25 => @random_scan(edit rng)
+    26..=28 => :blast(@random_bench(edit rng, level), rng.below(5) == 0)
     else =>
       :correct(spread(edit rng, side << level >> 1), spread(edit rng, side << level >> 1), level)
   }
@@ -388,6 +424,19 @@ fn World.random_scan(self, edit rng: random.Rng) -> Step {
     1 => i32.max_value()
     else => i32(spread(edit rng, 20))
   }))
+}
+
+// Half are near the vehicle, where the corrections are, and the rest are around a level's window.
+fn World.random_bench(self, edit rng: random.Rng, level: Int) -> Area {
+  side = @terrain.side
+  reach = if rng.below(2) == 0 { side / 2 } else { side << level }
+  corner = @near(spread(edit rng, reach) - side / 2, spread(edit rng, reach) - side / 2)
+  Area {
+    west: corner.x,
+    south: corner.y,
+    east: corner.x + rng.below(side + 3),
+    north: corner.y + rng.below(side + 3),
+  }
 }
 
 // Going back to a few places revisits saved cells, and crosses the map's edges.
