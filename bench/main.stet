@@ -102,8 +102,43 @@ fn main() {
 
   report("catch up after a long stall", "cell", () => (answer_all(edit exact, buffer), 0))
 
+  time_blasts(edit exact, buffer)
+
   // In a smaller window, even the ground under the vehicle can be out of reach.
   if side >= 3 { time_scans(side, buffer) }
+}
+
+fn time_blasts(edit ground: Terrain, buffer: [i32]) {
+  report("mark_stale, the whole map", "call", () => {
+    ground.mark_stale(map, _ => {})
+    (1, 0)
+  })
+
+  _ = answer_all(edit ground, buffer)
+  var rng = random.new(1)
+  report("mark_stale and load, 8 by 8", "call", () => {
+    var cells = 0
+    for _ in 0..100_000 {
+      ground.mark_stale(random_bench(edit rng, ground.window(0)), _ => {})
+      cells += answer_all(edit ground, buffer)
+    }
+
+    (100_000, cells)
+  })
+
+  report("the same, 1,000 before a read", "call", () => {
+    for _ in 0..1000 {
+      ground.mark_stale(random_bench(edit rng, ground.window(0)), _ => {})
+    }
+
+    (1000, answer_all(edit ground, buffer))
+  })
+}
+
+fn random_bench(edit rng: random.Rng, window: Area) -> Area {
+  west = window.west + rng.below(window.columns())
+  south = window.south + rng.below(window.rows())
+  Area { west, south, east: west + 8, north: south + 8 }
 }
 
 fn time_scans(side: Side, buffer: [i32]) {
