@@ -57,6 +57,8 @@ pub spec fn Gaps.status(self, cell: Point) -> Status {
   if gap.request is some(request) { :asked(request) } else { :missing }
 }
 
+pub spec fn Gaps.count(self) -> Int { @list.size }
+
 // Says whether it's too late for `request` to return this one.
 pub spec fn Gaps.is_past(self, request: Request) -> Bool { request.ticket <= @last_ticket }
 
@@ -135,28 +137,91 @@ pub fn Gaps.move_to(edit self, window: Area) {
 // Makes some cells missing, whether they were loaded or asked for. Those that are missing already
 // keep their strips, so a second call changes nothing.
 pub fn Gaps.unload(edit self, cells: Area) {
-  stale = cells.within(@requested)
-  if stale.is_empty() { return }
-  var added: List<Gap> = [Gap { area: stale, request: none }]
-  for gap in @list {
-    if gap.request is none { cut_out(edit added, gap.area) }
+  claim @window == old @window
+  claim every cell: Point {
+    @status(cell)
+      == if cells.has(cell) and @window.has(cell) { :missing } else { (old self).status(cell) }
   }
 
-  for gap in added {
-    cut_out(edit @list, gap.area)
-    @list.push(gap)
+  added = @not_missing(cells.within(@requested))
+  for at, gap in added {
+    invariant @window == old @window and @requested == old @requested
+    invariant every cell: Point {
+      @status(cell) == if is_in_gap(added[..at], cell) { :missing } else { (old self).status(cell) }
+    }
+
+    @add_missing(gap.area)
   }
+}
+
+// Returns the parts of an area that are loaded or asked for.
+fn Gaps.not_missing(self, cells: Area) -> List<Gap> {
+  proved require @requested.encloses(cells)
+  claim every gap in result { cells.encloses(gap.area) and not gap.area.is_empty() }
+  claim every cell: Point {
+    if cells.has(cell) and @status(cell) is not :missing { is_in_gap(result, cell) }
+  }
+
+  if cells.is_empty() { return [] }
+  var rest: List<Gap> = [Gap { area: cells, request: none }]
+  for gap in @list {
+    invariant are_apart(rest)
+    invariant every it in rest { cells.encloses(it.area) and not it.area.is_empty() }
+    invariant every cell: Point {
+      if cells.has(cell) and @status(cell) is not :missing { is_in_gap(rest, cell) }
+    }
+
+    if gap.request is none { cut_out(edit rest, gap.area) }
+  }
+
+  rest
+}
+
+// Makes a strip a gap of its own, with no request.
+fn Gaps.add_missing(edit self, strip: Area) {
+  proved require @requested.encloses(strip) and not strip.is_empty()
+  claim @window == old @window and @requested == old @requested
+  claim every cell: Point {
+    @status(cell) == if strip.has(cell) { :missing } else { (old self).status(cell) }
+  }
+
+  cut_out(edit @list, strip)
+  @list.push(Gap { area: strip, request: none })
 }
 
 // Takes an area's cells out of some gaps. What's left of each one keeps its request.
 fn cut_out(edit gaps: List<Gap>, hole: Area) {
+  proved require are_apart(gaps) and every gap in gaps { not gap.area.is_empty() }
+  claim are_apart(gaps) and is_cut(gaps, old gaps, hole)
+  claim every gap in gaps { not gap.area.overlaps(hole) }
+
   for index in reverse 0..gaps.size {
+    invariant are_apart(gaps) and is_cut(gaps, old gaps, hole)
+    invariant index <= gaps.size
+      and every later in index..gaps.size { not gaps[later].area.overlaps(hole) }
+
     if gaps[index].area.within(hole).is_empty() { continue }
     gap = gaps.remove(index)
     for strip in gap.area.without(hole) {
       if not strip.is_empty() { gaps.push(Gap { ..gap, area: strip }) }
     }
   }
+}
+
+// Says that each gap is a piece of an earlier one, and that only cells of the hole have been lost.
+spec fn is_cut(gaps: [Gap], before: [Gap], hole: Area) -> Bool {
+  (every gap in gaps {
+    not gap.area.is_empty() and any whole in before {
+      whole.area.encloses(gap.area) and whole.request == gap.request
+    }
+  })
+    and every cell: Point {
+      if is_in_gap(before, cell) and not hole.has(cell) { is_in_gap(gaps, cell) }
+    }
+}
+
+spec fn is_in_gap(gaps: [Gap], cell: Point) -> Bool {
+  any gap in gaps { gap.area.has(cell) }
 }
 
 pub data Offer { level: Level, strip: Area, priority: (Int, Int, Int) }
@@ -277,6 +342,7 @@ pub fn Gaps.close(edit self, request: Request) -> Area? {
     }
   }
 
+  claim @count() == (old self).count() - Int(result is not none)
   claim if result is none {
     every cell: Point { @status(cell) != :asked(request) }
   }

@@ -91,6 +91,59 @@ pub fn flush_and_save(edit ground: Terrain, edit disk: Disk) {
   ground.flush(corrections => disk.save(corrections))
 }
 
+pub fn mark_and_save(edit ground: Terrain, stale: Area, edit disk: Disk) {
+  claim if fails { identical(ground, old ground) }
+  claim if succeeds {
+    every level in 0..ground.levels() { ground.is_marked_stale(old ground, stale, level) }
+  }
+
+  claim disk.calls <= old disk.calls + 1
+  claim fails == (disk.calls > old disk.calls and disk.saved == old disk.saved)
+  claim every it: Correction {
+    disk.saved.count_of(it)
+      == (old disk.saved).count_of(it) + Int(
+        succeeds and (old ground).holds(it) and (old ground).hands_back(stale, it.level, it.cell)
+      )
+  }
+
+  claim every it: Correction {
+    if (old ground).holds(it) { ground.holds(it) or disk.saved.has(it) }
+  }
+
+  ground.mark_stale(stale, corrections => disk.save(corrections))
+}
+
+// No height from before a blast is shown for its area, even after an earlier answer comes in. The
+// ground that it didn't touch keeps its heights.
+pub fn mark_and_answer_late(
+  edit ground: Terrain,
+  stale: Area,
+  edit disk: Disk,
+  request: Request,
+  heights: [i32],
+) {
+  claim if succeeds {
+    every point: Point {
+      if stale.has(point) { ground.height_at(point) is none }
+    }
+  }
+
+  claim every level in 0..ground.levels() {
+    every cell: Point {
+      spec was = (old ground).state(level, cell).height()
+      if was is not none and ground.state(level, cell).height() != was {
+        any point: Point {
+          stale.has(point) and ground.map.has(point) and point.at_level(level) == cell
+        }
+      }
+    }
+  }
+
+  proof terrain.covers_points(ground, stale)
+  mark_and_save(edit ground, stale, edit disk)
+  ground.load(request, heights)
+}
+
 pub data ReadFailed {}
 
 // This has load_missing's claims proved for a read that may fail, or give any number of heights.

@@ -161,6 +161,11 @@ pub spec fn Ring.is_moved(self, before: Ring, area: Area) -> Bool {
 // Makes those of some cells that are in the window missing. Their corrections have to be saved
 // first.
 pub fn Ring.unload(edit self, cells: Area) {
+  claim every cell: Point {
+    @state(cell)
+      == if cells.has(cell) and @area().has(cell) { :missing } else { (old self).state(cell) }
+  }
+
   unmark(edit @corrected, @layout, cells.within(@area()))
   @gaps.unload(cells)
 }
@@ -221,6 +226,15 @@ pub fn Ring.load(edit self, request: Request, heights: [i32]) {
   }
 
   while @gaps.close(request) is some(waiting) {
+    invariant every cell: Point {
+      spec was = (old self).state(cell)
+      @state(cell) == was
+        or was == :asked(request)
+          and @state(cell) == :loaded(height_of(cell, request.area, heights))
+    }
+
+    decreases @gaps.count()
+
     store(edit @heights, @layout, waiting, request.area, heights)
   }
 }

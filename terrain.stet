@@ -3,7 +3,7 @@
 
 pub module
 
-part resurvey
+part resurvey, stale
 
 import ./area
 import ./course { Course }
@@ -393,28 +393,56 @@ pub fn Terrain.load_missing<E>(edit self, read: fn(Request, edit List<i32>) fail
 // With a rule, that includes the cells that they're made from, so that the office can make them
 // again. If `save` fails, nothing changes.
 pub fn Terrain.mark_stale<E>(edit self, ground: Area, save: fn([Correction]) fails E) fails E {
+  claim if fails { identical(self, old self) }
+  claim if succeeds {
+    every level in 0..@levels() { @is_marked_stale(old self, ground, level) }
+  }
+
   // A coarse cell can reach over the map's edge.
   stale = ground.within(@map)
   if stale.is_empty() { return }
-  corrections = @corrections_for(stale)
+  corrections = @corrections_for(ground)
   if not corrections.is_empty() { save(corrections) }
   for level in 0..@rings.size {
-    @rings[level].mark_saved(@cells_to_save(stale, level))
+    invariant every done in 0..level { @is_marked_stale(old self, ground, done) }
+    invariant every rest in level..@levels() { @rings[rest] == (old @rings)[rest] }
+
+    proof covering_cells(old self, ground, level)
+    @rings[level].mark_saved(@cells_to_save(ground, level))
     @rings[level].unload(stale.at_level(level))
   }
 }
 
-fn Terrain.corrections_for(self, stale: Area) -> List<Correction> {
+fn Terrain.corrections_for(self, ground: Area) -> List<Correction> {
+  proved require ground.overlaps(@map)
+  claim every it: Correction {
+    result.count_of(it) == Int(@holds(it) and @hands_back(ground, it.level, it.cell))
+  }
+
   var corrections = List<Correction>()
   for level, ring in @rings {
-    ring.list_corrections(@cells_to_save(stale, level), edit corrections)
+    invariant every it: Correction {
+      corrections.count_of(it)
+        == Int(it.level < level and @holds(it) and @hands_back(ground, it.level, it.cell))
+    }
+
+    ring.list_corrections(@cells_to_save(ground, level), edit corrections)
   }
 
   corrections
 }
 
 // Returns the cells of a level's window whose corrections a stale area hands back.
-fn Terrain.cells_to_save(self, stale: Area, level: Level) -> Area {
+fn Terrain.cells_to_save(self, ground: Area, level: Level) -> Area {
+  proved require level < @levels() and ground.overlaps(@map)
+  claim @window(level).encloses(result)
+  claim every cell: Point {
+    result.has(cell) == (@window(level).has(cell) and @hands_back(ground, level, cell))
+  }
+
+  proof covering_cells(self, ground, level)
+  proof if level + 1 < @levels() { covering_cells(self, ground, level + 1) }
+  stale = ground.within(@map)
   cells = if @rule is none { stale.at_level(level) } else { @needed(stale, level) }
   cells.within(@window(level))
 }
