@@ -169,6 +169,54 @@ pub fn Survey.flush(edit self, room: Int) {
   proof still_agrees(old self, @ground, @saved)
 }
 
+// The office takes what a stale area hands back, and has new heights for that area. `fresh` is its
+// map afterward.
+pub fn Survey.mark_stale(edit self, stale: Area, room: Int, take fresh: Saved) {
+  proved require is_flown(@ground, @saved, @rule, stale, fresh)
+
+  var disk = Disk { room, calls: 0, saved: [] }
+  mark_and_save(edit @ground, stale, edit disk)
+  proof agrees_after_blast(old self, @ground, stale, fresh)
+  @saved = fresh
+}
+
+// Says that a stale area's cells of level 0 have any heights, that its coarser ones are made by the
+// rule from the saved map alone, and that the rest of the map has just gained what was handed back.
+spec fn is_flown(ground: Terrain, saved: Saved, rule: Rule, stale: Area, fresh: Saved) -> Bool {
+  every level: Level {
+    every cell: Point {
+      if level < ground.levels() and ground.covers(stale, level, cell) {
+        level == 0
+          or fresh.get((level, cell)) is some(height)
+            and rule.gives(saved_under(ground, fresh, level - 1, cell), height)
+      } else if ground.state(level, cell) is :corrected(height)
+          and ground.hands_back(stale, level, cell) {
+        fresh.get((level, cell)) == height
+      } else {
+        fresh.get((level, cell)) == saved.get((level, cell))
+      }
+    }
+  }
+}
+
+spec fn saved_under(ground: Terrain, saved: Saved, level: Level, cell: Point) -> [i32?; 4] {
+  opaque
+
+  (x, y) = (2 * cell.x, 2 * cell.y)
+  [
+    saved_at(ground, saved, level, x, y),
+    saved_at(ground, saved, level, x + 1, y),
+    saved_at(ground, saved, level, x, y + 1),
+    saved_at(ground, saved, level, x + 1, y + 1),
+  ]
+}
+
+spec fn saved_at(ground: Terrain, saved: Saved, level: Level, x: Int, y: Int) -> i32? {
+  cells = ground.map.at_level(level)
+  is_inside = cells.west <= x < cells.east and cells.south <= y < cells.north
+  if is_inside { saved.get((level, Point { x, y })) } else { none }
+}
+
 // A save that fails may have written some of its corrections first.
 pub fn Survey.write_some(edit self, corrections: [Correction]) {
   proved require every it in corrections { @ground.holds(it) }
@@ -265,6 +313,60 @@ proof fn cell_agrees(
     }
 
     prove latest_under(now, before.saved, level - 1, cell)
+      == latest_under(before.ground, before.saved, level - 1, cell)
+  }
+}
+
+proof fn agrees_after_blast(before: Survey, now: Terrain, stale: Area, fresh: Saved) {
+  require now.map == before.ground.map, now.levels() == before.ground.levels()
+  require is_flown(before.ground, before.saved, before.rule, stale, fresh)
+  require every level in 0..now.levels() { now.is_marked_stale(before.ground, stale, level) }
+  claim agrees(now, fresh, before.rule)
+
+  prove every level in 1..now.levels() {
+    every cell: Point { agrees_at(now, fresh, before.rule, level, cell) }
+  } by {
+    cell_agrees_after_blast(before, now, stale, fresh, level, cell)
+  }
+}
+
+proof fn cell_agrees_after_blast(
+  before: Survey,
+  now: Terrain,
+  stale: Area,
+  fresh: Saved,
+  level: Level,
+  cell: Point,
+) {
+  require now.map == before.ground.map, now.levels() == before.ground.levels()
+  require 1 <= level < now.levels()
+  require is_flown(before.ground, before.saved, before.rule, stale, fresh)
+  require now.is_marked_stale(before.ground, stale, level)
+  require now.is_marked_stale(before.ground, stale, level - 1)
+  claim agrees_at(now, fresh, before.rule, level, cell)
+
+  terrain.covering_cells(before.ground, stale, level)
+  terrain.covering_cells(before.ground, stale, level - 1)
+  if stale.overlaps(now.map) { area.levels_add_up(stale.within(now.map), level - 1) }
+  prove agrees_at(before.ground, before.saved, before.rule, level, cell)
+  if before.ground.covers(stale, level, cell) {
+    prove every under: Point {
+      if under.at_level(1) == cell {
+        latest(now, fresh, level - 1, under) == fresh.get((level - 1, under))
+      }
+    }
+
+    prove latest_under(now, fresh, level - 1, cell)
+      == saved_under(before.ground, fresh, level - 1, cell)
+  } else {
+    prove every under: Point {
+      if under.at_level(1) == cell {
+        latest(now, fresh, level - 1, under)
+          == latest(before.ground, before.saved, level - 1, under)
+      }
+    }
+
+    prove latest_under(now, fresh, level - 1, cell)
       == latest_under(before.ground, before.saved, level - 1, cell)
   }
 }

@@ -13,7 +13,7 @@ internal spec fn Terrain.covers(self, ground: Area, level: Level, cell: Point) -
       < min(min(ground.north, @map.north), (cell.y + 1) * width)
 }
 
-proof fn covering_cells(terrain: Terrain, ground: Area, level: Level) {
+internal proof fn covering_cells(terrain: Terrain, ground: Area, level: Level) {
   claim every cell: Point {
     terrain.covers(ground, level, cell)
       == (ground.overlaps(terrain.map) and ground.within(terrain.map).at_level(level).has(cell))
