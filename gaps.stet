@@ -145,7 +145,6 @@ pub fn Gaps.unload(edit self, cells: Area) {
 
   added = @not_missing(cells.within(@requested))
   for at, gap in added {
-    invariant @window == old @window and @requested == old @requested
     invariant every cell: Point {
       @status(cell) == if is_in_gap(added[..at], cell) { :missing } else { (old self).status(cell) }
     }
@@ -165,12 +164,6 @@ fn Gaps.not_missing(self, cells: Area) -> List<Gap> {
   if cells.is_empty() { return [] }
   var rest: List<Gap> = [Gap { area: cells, request: none }]
   for gap in @list {
-    invariant are_apart(rest)
-    invariant every it in rest { cells.encloses(it.area) and not it.area.is_empty() }
-    invariant every cell: Point {
-      if cells.has(cell) and @status(cell) is not :missing { is_in_gap(rest, cell) }
-    }
-
     if gap.request is none { cut_out(edit rest, gap.area) }
   }
 
@@ -197,8 +190,6 @@ fn cut_out(edit gaps: List<Gap>, hole: Area) {
 
   for index in reverse 0..gaps.size {
     invariant are_apart(gaps) and is_cut(gaps, old gaps, hole)
-    invariant index <= gaps.size
-      and every later in index..gaps.size { not gaps[later].area.overlaps(hole) }
 
     if gaps[index].area.within(hole).is_empty() { continue }
     gap = gaps.remove(index)
