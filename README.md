@@ -111,6 +111,64 @@ half of the side, as it is by default for a side of 5 or more.
 With a rule, `correct` on level 0 is `correct_area` for one cell, with the same reasons, and on any
 other level it fails with `:made_by_rule`. With no rule, its only reason is `:not_loaded`.
 
+## Reading an area again
+
+When the office has put new heights into its map, as after a blast, call `mark_stale` with the area.
+Otherwise each level shows the old ground until it has left that level's window.
+
+```stet
+import mine/terrain { Area, Correction, Point, Request, Terrain }
+
+fn read_strip(request: Request, edit heights: List<i32>, height: i32) {
+  heights.grow_by(request.area.cell_count(), height)
+}
+
+fn save(corrections: [Correction]) { Console.print("save {corrections.size} cells") }
+
+// These may be older than the office's new heights, so don't just write them over those.
+fn reconcile(corrections: [Correction]) {
+  for it in corrections { Console.print("is {it.height} still right at {it.cell.x}, {it.cell.y}?") }
+}
+
+fn survey(edit ground: Terrain) {
+  ground.load_missing((request, edit heights) => read_strip(request, edit heights, 1000))
+  ground.correct(Point { x: 990, y: 1000 }, 1020)
+  ground.correct(Point { x: 1010, y: 1000 }, 1050)
+
+  bench = Area { west: 1005, south: 980, east: 1100, north: 1020 }
+  ground.mark_stale(bench, reconcile)  // is 1050 still right at 1010, 1000?
+  ground.load_missing((request, edit heights) => read_strip(request, edit heights, 900))
+  if ground.height_at(Point { x: 1010, y: 1000 }) is some(sample) {
+    Console.print("{sample.height} from level {sample.level}")  // 900 from level 0
+  }
+}
+
+fn main() {
+  map = Area { west: 0, south: 0, east: 80_000, north: 50_000 }
+  var ground = Terrain(map, Point { x: 1000, y: 1000 }, side: 256, levels: 5)
+  survey(edit ground) catch problem {
+    ground.flush(save)
+    fail problem
+  }
+
+  ground.flush(save)  // save 1 cells
+}
+```
+
+On every level, the cells that cover part of the area go missing, and are requested in the usual
+order. An answer to an earlier request fills its other cells, but not these. Call it once the new
+heights can be read on every level. The area may be of any size, and what's off the map or outside the
+windows is ignored.
+
+**Flush before the office puts in new heights, if you can,** since any later save of those cells writes
+over them. Corrections that are still unsaved in those cells go to `mark_stale`'s `save`, and the cells
+then show whatever the office keeps. If that save fails, nothing changes, so call it again.
+
+With a rule, a correction beside the area can share a coarser cell with it, and then neither your
+height for that cell nor the office's is right. So `save` also gets the corrections of the cells that
+the stale ones are made from, which stay loaded. It has to store those, and then make the area's
+coarser cells again by the rule, or the levels will stop agreeing.
+
 ## Calls
 
 | Call | What it does |
@@ -120,6 +178,7 @@ other level it fails with `:made_by_rule`. With no rule, its only reason is `:no
 | `load_missing(read)` | Reads every missing strip, while you wait. |
 | `next_request()` | Returns one strip to read in the background, most urgent first. |
 | `load(request, heights)`, `retry(request)` | Answers a request, or gives it up so that it's offered again. Answers may come late, twice or out of order. |
+| `mark_stale(area, save)` | Says that the office has new heights for an area of level 0, so that it's read again on every level. It first hands `save` any corrections there. If `save` fails, nothing changes. |
 | `height_at(point)` | Returns the height from the finest level that's loaded there, and that level. |
 | `patch(area)`, `patch_at_level(area, level)` | Lends an area from the finest level that has all of it, or from the one you name. Its `views()` are one to four rectangles, and a view's `row(y)` is a slice of the ring itself. |
 | `correct(point, height, level = 0)` | Changes one loaded cell. With no rule, that's on one level only. |
@@ -144,7 +203,8 @@ other level it fails with `:made_by_rule`. With no rule, its only reason is `:no
   stops once the position has gone from one end of its range to the other and straight back, if the
   range is at most `slack / 2` and at most `lead`. One cell more than `slack / 2` can make requests at
   every step. With the default slack for a side of 256, the limit is 4 cells.
-- **Your part.** Once `save` returns, a new read of those cells has to give the corrected heights.
+- **Your part.** Once `save` returns, a new read of those cells has to give the corrected heights,
+  or for a stale cell, the height that the office chose.
   End each request with `load` or `retry`, on the Terrain that made it: a new Terrain may take an old
   one's answer for its own. Only correct and flush one copy of a Terrain, since each copy hands back
   its own corrections.
@@ -158,7 +218,8 @@ levels, and not with the side.
 
 If you read in the background, limit how many requests are out at once, say to eight. Queries and
 `next_request` look through every strip that hasn't arrived, and strips that are out can't be merged.
-So with no limit, reads that keep timing out can add up to over a thousand strips.
+So with no limit, reads that keep timing out can add up to over a thousand strips. Each stale area
+adds strips too, until it's read, and `mark_stale` looks through them all.
 
 bench/main.stet gave these times on a shared x86-64 server, with eight levels of 1024 by 1024 (33 MiB).
 They vary by up to a factor of two between runs.
@@ -170,12 +231,14 @@ They vary by up to a factor of two between runs.
 | `height_at`, at random across all the levels, missing the cache | 60 ns |
 | `patch` | 25 ns |
 | `correct`, and handing that correction back | 12 ns and 15 ns |
+| `mark_stale` for 8 by 8 cells, with its strips stored | 2 µs |
+| The same for each of 1,000 areas, if they're all marked before any is read | 330 µs |
 | With a rule, `correct`, and each cell of a large `correct_area` | 220 ns and 6 ns |
 
 ## What's proved
 
 These hold for any side and number of levels, after any sequence of calls. The claims are in
-terrain.stet, resurvey.stet, proved.stet, agreement.stet and wavering.stet.
+terrain.stet, resurvey.stet, stale.stet, proved.stet, agreement.stet and wavering.stet.
 
 **Corrections**
 - With no rule, `correct` is accepted exactly when its point is on the map and its cell is loaded. That
@@ -188,12 +251,23 @@ terrain.stet, resurvey.stet, proved.stet, agreement.stet and wavering.stet.
 - If the office's levels agreed with the rule, they still agree after any corrections, moves, late or
   repeated answers and failed saves: in the heights that are loaded, taken with the saved ones for the
   rest, and in the saved map alone after a flush. That's for an office that stores what `save` is given,
-  reads what's stored, and has no other writer.
+  reads what's stored, and has no other writer but the new heights below.
 - A move hands `save` just the unsaved corrections that leave, and a flush hands it all of them, each
-  once and with its last height. No call but these, `correct` and `correct_area` changes or drops a
-  correction.
+  once and with its last height. No call but these, `mark_stale`, `correct` and `correct_area` changes
+  or drops a correction.
 - `save` is called at most once, and never with an empty list. If it fails, nothing changes.
 - If `unsaved()` is zero, there's nothing to save.
+
+**New heights**
+- Once `mark_stale` succeeds, each cell in a window that covers part of the area on the map is missing,
+  and no answer to an earlier request ever fills it. So no point of the area has a height until a new
+  request is answered.
+- Every other cell keeps its height, or goes on waiting for the same request.
+- It hands `save` just the unsaved corrections of those stale cells, and with a rule of the cells that
+  they're made from, each once and with its last height. The rest stay unsaved.
+- The levels still agree afterward if the office stores the corrections of the cells that aren't stale,
+  and makes the area's coarser cells by the rule from its saved map. That takes the office's change and
+  a `mark_stale` that succeeds as one step, with no other save between them.
 
 **Queries**
 - `height_at` answers from the finest level that has the point loaded, and is none only if no level
@@ -239,7 +313,9 @@ terrain.stet, resurvey.stet, proved.stet, agreement.stet and wavering.stet.
   chosen, but the rank and the direction of travel are only tested.
 - That wavering beyond the limit can keep moving the windows.
 - That moves with no request between them add up to a few strips, and so do requests that are given up.
+- That marking an area twice leaves the same strips as marking it once. Only that it leaves the same
+  cells missing is proved.
 - The order of a patch's views, and the exact count that `unsaved()` gives.
 
-tests/model.tests also runs random drives, with scans, late answers and failed saves, beside a plain
-model. test/readme.sh runs both examples above, with and without a failed read.
+tests/model.tests also runs random drives, with scans, blasts, late answers and failed saves, beside a
+plain model. test/readme.sh runs the three examples above, with and without a failed read.

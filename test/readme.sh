@@ -4,7 +4,7 @@ set -eu
 mkdir -p tmp/readme
 example=tmp/readme/main.stet
 
-# Runs the first or second example, with one more line at the top of its read_strip.
+# Runs an example by its number, with one more line at the top of its read_strip.
 run_with() {
   awk -v wanted="$1" -v extra="$2" '
     /^```/ { inside = /stet/ && ++seen == wanted; next }
@@ -47,3 +47,18 @@ fi
 grep -q '^error: Unreadable' tmp/readme/log
 expect "$output" "save 6 cells
 save 5 cells"
+
+reconciled='is 1050 still right at 1010, 1000?'
+expect "$(run_with 3 '')" "$reconciled
+900 from level 0
+save 1 cells"
+
+# This read is of the stale area, when the correction beside it is still unsaved.
+if output=$(run_with 3 "if height == 900 { fail Unreadable {} }" 2> tmp/readme/log); then
+  echo "the failed read after the blast wasn't reported"
+  exit 1
+fi
+
+grep -q '^error: Unreadable' tmp/readme/log
+expect "$output" "$reconciled
+save 1 cells"
