@@ -184,7 +184,7 @@ coarser cells again by the rule, or the levels will stop agreeing.
 | `correct(point, height, level = 0)` | Changes one loaded cell. With no rule, that's on one level only. |
 | `correct_area(area, heights)` | Changes every cell of an area of level 0, or none. The heights are in a strip's order. |
 | `flush(save)`, `unsaved()` | Saves, or counts, the corrections that are still held. |
-| `position()`, `levels()`, `window(level)`, `is_loaded()` | Say where the vehicle and the windows are, and whether anything is missing. |
+| `position()`, `levels()`, `window(level)`, `is_loaded()` | Say where the vehicle and the windows are, and whether every cell has arrived. |
 
 - **Coordinates** count cells, with x to the east and y to the north, up to ±2^40. An area leaves
   out its east and north edges. The points and areas that you pass are in cells of level 0. Requests,
@@ -240,6 +240,9 @@ They vary by up to a factor of two between runs.
 These hold for any side and number of levels, after any sequence of calls. The claims are in
 terrain.stet, resurvey.stet, stale.stet, proved.stet, agreement.stet and wavering.stet.
 
+A cell in a window is *loaded* if it has a height, *waiting* if a request for it is out, and otherwise
+*missing*.
+
 **Corrections**
 - With no rule, `correct` is accepted exactly when its point is on the map and its cell is loaded. That
   cell is then unsaved, whatever height it had, and no other cell changes.
@@ -248,13 +251,9 @@ terrain.stet, resurvey.stet, stale.stet, proved.stet, agreement.stet and waverin
   covers part of it, with the height that the rule gives. No other cell changes.
 - With a rule, `correct` does the same for one cell of level 0, and refuses any other level.
 - A refused correction changes nothing.
-- If the office's levels agreed with the rule, they still agree after any corrections, moves, late or
-  repeated answers and failed saves: in the heights that are loaded, taken with the saved ones for the
-  rest, and in the saved map alone after a flush. That's for an office that stores what `save` is given,
-  reads what's stored, and has no other writer but the new heights below.
 - A move hands `save` just the unsaved corrections that leave, and a flush hands it all of them, each
-  once and with its last height. No call but these, `mark_stale`, `correct` and `correct_area` changes
-  or drops a correction.
+  once and with its last height.
+- Only `move_to`, `flush`, `mark_stale`, `correct` and `correct_area` can change or drop a correction.
 - `save` is called at most once, and never with an empty list. If it fails, nothing changes.
 - If `unsaved()` is zero, there's nothing to save.
 
@@ -263,11 +262,23 @@ terrain.stet, resurvey.stet, stale.stet, proved.stet, agreement.stet and waverin
   and no answer to an earlier request ever fills it. So no point of the area has a height until a new
   request is answered.
 - Every other cell keeps its height, or goes on waiting for the same request.
-- It hands `save` just the unsaved corrections of those stale cells, and with a rule of the cells that
-  they're made from, each once and with its last height. The rest stay unsaved.
-- The levels still agree afterward if the office stores the corrections of the cells that aren't stale,
-  and makes the area's coarser cells by the rule from its saved map. That takes the office's change and
-  a `mark_stale` that succeeds as one step, with no other save between them.
+- It hands `save` just the unsaved corrections of the stale cells. With a rule, it adds those of the
+  cells that they're made from. Each comes once, with its last height, and the rest stay unsaved.
+
+**The office's levels, with a rule**
+- If the levels agreed with the rule, they still agree after any corrections, moves, late or repeated
+  answers and failed saves. That's with unsaved corrections counted in, so after a flush the saved map
+  agrees by itself.
+- They also agree after a blast, if the office stores what `mark_stale` hands back for the cells that
+  aren't stale, and then makes the area's coarser cells again by the rule.
+
+Both are proved only if:
+- the Terrain has the office's whole map and all of its levels. It never corrects a level that it
+  doesn't have, and it makes a coarse cell at its map's edge as if there were no ground beyond.
+- the office stores what `save` is given, and reads what's stored. Apart from blasts, nothing else
+  writes to its map, not even a second vehicle.
+- nothing else is saved between the office putting in new heights and `mark_stale` succeeding. A move
+  or a flush in that time can leave the levels disagreeing, with no warning.
 
 **Queries**
 - `height_at` answers from the finest level that has the point loaded, and is none only if no level
@@ -282,22 +293,27 @@ terrain.stet, resurvey.stet, stale.stet, proved.stet, agreement.stet and waverin
 **Moves and requests**
 - Each window is the square around the centre, cut off at the map's edge. A vehicle that's on the map
   is inside every window, and each window is inside the next.
-- After a move, a cell that stays is as it was, and one that's new is missing. A ring's move shifts
-  nothing in its array, and no two cells share a slot.
+- After a move, a cell that stays is as it was, and one that's new is missing. Moving a window shifts
+  nothing in its array, and no two of its cells share a slot.
 - `next_request` asks only for missing cells, and is none only if there are none. If the cell under the
   vehicle is missing on any level, it asks for such a cell.
 - An answer of the right size loads just the cells that have waited for it since it was requested, each
   with its own height. So a late or repeated one can't undo a correction, even one that has been saved.
   `retry` makes just those cells missing again.
 - If `load_missing` succeeds, every missing cell is loaded. If it fails, the rest are still missing.
-- The centre stays put within the two limits under Wavering, above.
+  Either way, cells that were waiting for a request of yours go on waiting.
+- The windows can't move until the vehicle has been more than `slack / 2` cells from its start.
+- After a drive, they stay put once it has made one move to a nearby point and one move back, for as
+  long as it keeps to the rectangle between the two. Nearby means within both `slack / 2` and `lead`.
 
 **Where the proofs stop**
 - What's said of `save` and of `load_missing` is proved for the sample closures in proved.stet, which
-  may succeed or fail. Stet can't prove it for every closure at once. It also proves bench/ and demo/,
-  and its notes on "empty" claims and on code that isn't built are about what those leave unused.
-- The proofs end at your closures. They don't say that you stored a correction, read the right strip, or
-  flushed before dropping the Terrain.
+  may succeed or fail. Stet can't prove it for every closure at once. (Its notes on "empty" claims and
+  on code that isn't built are about what bench/ and demo/ leave unused.)
+- Your own `stet release` proves some of the claims again. Today one of those proofs fails if your
+  program corrects a height, which stops the release. See REVIEWS.md.
+- The proofs end at your closures. They don't say that you stored a correction, read the right strip,
+  gave each answer to the Terrain that asked for it, or flushed before dropping the Terrain.
 - They're about calls that return. Indexes, arithmetic and a caller's mistakes, such as a level that
   doesn't exist or a row outside its view, are checked at run time, and panic.
 
