@@ -310,8 +310,6 @@ Both are proved only if:
 - What's said of `save` and of `load_missing` is proved for the sample closures in proved.stet, which
   may succeed or fail. Stet can't prove it for every closure at once. (Its notes on "empty" claims and
   on code that isn't built are about what bench/ and demo/ leave unused.)
-- Your own `stet release` proves some of the claims again. Today one of those proofs fails if your
-  program corrects a height, which stops the release. See REVIEWS.md.
 - The proofs end at your closures. They don't say that you stored a correction, read the right strip,
   gave each answer to the Terrain that asked for it, or flushed before dropping the Terrain.
 - They're about calls that return. Indexes, arithmetic and a caller's mistakes, such as a level that
@@ -335,3 +333,6 @@ Both are proved only if:
 
 tests/model.tests also runs random drives, with scans, blasts, late answers and failed saves, beside a
 plain model. test/readme.sh runs the three examples above, with and without a failed read.
+
+Your own `stet release` proves some of the claims again. test/release.sh releases each example as a new
+program, and also a program for each call.

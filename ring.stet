@@ -382,17 +382,28 @@ pub fn Ring.coarser_heights(self, rule: Rule, cells: Area, bounds: Area) -> List
     }
   }
 
-  List.filled_by(cells.cell_count(), index => {
-    cell = Point {
-      x: cells.west + index % cells.columns(),
-      y: cells.south + index / cells.columns(),
-    }
+  // With `List.filled_by` in place of these loops, a user's release can't prove the claim.
+  var made = List<i32>()
+  made.reserve_exact(cells.cell_count())
+  for y in cells.south..cells.north {
+    invariant made.size == (y - cells.south) * cells.columns()
 
-    @coarser_height(rule, cell, bounds)
-  })
+    for x in cells.west..cells.east {
+      invariant made.size == (y - cells.south) * cells.columns() + x - cells.west
+      invariant every cell: Point {
+        if cells.has(cell) and (cell.y, cell.x) < (y, x) {
+          rule.gives(@heights_under(cell), height_of(cell, cells, made))
+        }
+      }
+
+      made.push(@coarser_height(rule, Point { x, y }, bounds))
+    }
+  }
+
+  made
 }
 
-fn Ring.coarser_height(self, rule: Rule, cell: Point, bounds: Area) -> i32 {
+inline fn Ring.coarser_height(self, rule: Rule, cell: Point, bounds: Area) -> i32 {
   claim if @can_make(cell.as_area(), bounds) { rule.gives(@heights_under(cell), result) }
 
   under = cell.as_area().under(bounds)
