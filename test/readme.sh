@@ -4,13 +4,16 @@ set -eu
 mkdir -p tmp/readme
 example=tmp/readme/main.stet
 
-# Runs an example by its number, with one more line at the top of its read_strip.
+# Runs an example by its number, with one more line at the top of its read_strip, and perhaps of its
+# save and its reconcile.
 run_with() {
-  awk -v wanted="$1" -v extra="$2" '
+  awk -v wanted="$1" -v read="$2" -v save="${3:-}" -v reconcile="${4:-}" '
     /^```/ { inside = /stet/ && ++seen == wanted; next }
+    inside && /^fn save.*}$/ { sub(/{ /, "{\n  " save "\n  "); sub(/ }$/, "\n}") }
     inside { sub("mine/terrain", "terrain"); print }
-    inside && /^fn read_strip/ { print "  " extra }
-    END { print "\ndata Unreadable {}" }
+    inside && /^fn read_strip/ { print "  " read }
+    inside && /^fn reconcile/ { print "  " reconcile }
+    END { print "\ndata Unreadable {}\ndata Unwritable {}" }
   ' README.md > $example
   stet run $example
 }
@@ -62,3 +65,19 @@ fi
 grep -q '^error: Unreadable' tmp/readme/log
 expect "$output" "$reconciled
 save 1 cells"
+
+list_saved='for it in corrections { Console.print("{it.height} at {it.cell.x}, {it.cell.y}") }'
+refuse='if corrections.size > 0 { fail Unwritable {} }'
+
+# Runs the blast example, which has to fail with a problem and print just this.
+blast_fails() {
+  if output=$(run_with 3 "$1" "$2" "$3" 2> tmp/readme/log); then
+    echo "$4 wasn't reported"
+    exit 1
+  fi
+
+  expect "$(grep -o '^error: [A-Za-z]*' tmp/readme/log)" "error: $4"
+  expect "$output" "$5"
+}
+
+blast_fails '' "$list_saved" "$refuse" Unwritable "couldn't save 2 corrections"
