@@ -1,19 +1,24 @@
 #!/bin/sh
-# Callers copy README.md's examples, so each has to run, and to keep its corrections whichever read fails.
+# Callers copy README.md's examples, so each has to run, and to account for its corrections
+# whatever fails.
 set -eu
 mkdir -p tmp/readme
 example=tmp/readme/main.stet
 
 # Runs an example by its number, with one more line at the top of its read_strip, and perhaps of its
-# save and its reconcile.
+# save and its reconcile. A fifth argument makes `survey` fail after that many calls on the Terrain.
 run_with() {
-  awk -v wanted="$1" -v read="$2" -v save="${3:-}" -v reconcile="${4:-}" '
+  awk -v wanted="$1" -v read="$2" -v save="${3:-}" -v reconcile="${4:-}" -v stop="${5:-0}" '
     /^```/ { inside = /stet/ && ++seen == wanted; next }
     inside && /^fn save.*}$/ { sub(/{ /, "{\n  " save "\n  "); sub(/ }$/, "\n}") }
     inside { sub("mine/terrain", "terrain"); print }
     inside && /^fn read_strip/ { print "  " read }
     inside && /^fn reconcile/ { print "  " reconcile }
-    END { print "\ndata Unreadable {}\ndata Unwritable {}" }
+    inside && /^fn / { in_survey = /^fn survey\(/ }
+    inside && in_survey && /^  ground\./ && ++calls == stop {
+      print "  if ground.levels() > 1 { fail Stopped {} }"
+    }
+    END { print "\ndata Unreadable {}\ndata Unwritable {}\ndata Stopped {}" }
   ' README.md > $example
   stet run $example
 }
@@ -69,15 +74,33 @@ save 1 cells"
 list_saved='for it in corrections { Console.print("{it.height} at {it.cell.x}, {it.cell.y}") }'
 refuse='if corrections.size > 0 { fail Unwritable {} }'
 
-# Runs the blast example, which has to fail with a problem and print just this.
+# Runs the blast example, which has to fail with a problem and print just what's given. The other
+# arguments are run_with's.
 blast_fails() {
-  if output=$(run_with 3 "$1" "$2" "$3" 2> tmp/readme/log); then
-    echo "$4 wasn't reported"
+  problem=$1 printed=$2
+  shift 2
+  if output=$(run_with 3 "$@" 2> tmp/readme/log); then
+    echo "$problem wasn't reported"
     exit 1
   fi
 
-  expect "$(grep -o '^error: [A-Za-z]*' tmp/readme/log)" "error: $4"
-  expect "$output" "$5"
+  expect "$output" "$printed"
+  expect "$(grep -o '^error: [A-Za-z]*' tmp/readme/log)" "error: $problem"
 }
 
-blast_fails '' "$list_saved" "$refuse" Unwritable "couldn't save 2 corrections"
+blast_fails Unwritable "couldn't save 2 corrections" '' "$list_saved" "$refuse"
+
+# Both corrections are made by the third call. Wherever the survey stops after that, and whichever
+# saves fail, each one either goes to the right function or is counted.
+for calls in 3 4 5; do
+  blast_fails Stopped "$reconciled
+1020 at 990, 1000
+save 1 cells" '' "$list_saved" '' $calls
+  blast_fails Unwritable "$reconciled
+couldn't save 1 correction" '' "$refuse" '' $calls
+  blast_fails Unwritable "couldn't save 2 corrections" '' "$list_saved" "$refuse" $calls
+  blast_fails Unwritable "couldn't save 2 corrections" '' "$refuse" "$refuse" $calls
+done
+
+blast_fails Unwritable "$reconciled
+couldn't save 1 correction" '' "$refuse"
