@@ -1,14 +1,7 @@
 # Notes
 
 ## Open questions about the spec
-- **Which wins when the office has new heights for a cell with an unsaved correction?** The ticket on
-  blasts doesn't say, and a Terrain can't tell which is newer. Dropping the correction would break
-  rule 3, so `mark_stale` takes a `save` and hands it back first, and the cell is then read again. The
-  office decides what to keep. One that just stores it writes over its own new height.
-- **Can the office make an area's coarser cells again when it's handed such corrections?** We assume so.
-  With a rule, a correction near a blast shares coarser cells with it, and neither side's height for
-  those is right. A Terrain can't mend them, since the cells under them may be outside its windows. So
-  it hands back the corrections that they're made from too, and rule 9 rests on the office from there.
+None.
 
 ## Rules that must always hold
 1. A query never gives me a height left over from another place, or one that hasn't arrived yet.
@@ -23,11 +16,13 @@
 8. If the ground under the vehicle is missing, it's requested before any other.
 9. If the office's levels agreed with the rule that I gave, they still agree after any corrections,
    moves and late answers: in all that queries show, and in the saved map after a flush. New
-   heights keep that too, if the office makes the area's coarser cells from what it has been handed.
+   heights keep that too, if I mark them as README.md says, and the office makes the area's coarser
+   cells from what it has been handed.
 10. A correction is made whole or not at all. A refusal changes nothing.
 11. Once I've said that an area has new heights, no query gives me a height for it that was read
     before then.
 12. A loaded cell that covers none of that area stays loaded, and isn't read again.
+13. A program that uses the package as README.md shows can be released.
 
 ## Other rules
 - For the order of requests, the direction of travel is that of the last move that went anywhere.

@@ -130,12 +130,11 @@ fn reconcile(corrections: [Correction]) {
   for it in corrections { Console.print("is {it.height} still right at {it.cell.x}, {it.cell.y}?") }
 }
 
-fn survey(edit ground: Terrain) {
+fn survey(edit ground: Terrain, bench: Area) {
   ground.load_missing((request, edit heights) => read_strip(request, edit heights, 1000))
   ground.correct(Point { x: 990, y: 1000 }, 1020)
   ground.correct(Point { x: 1010, y: 1000 }, 1050)
 
-  bench = Area { west: 1005, south: 980, east: 1100, north: 1020 }
   ground.mark_stale(bench, reconcile)  // is 1050 still right at 1010, 1000?
   ground.load_missing((request, edit heights) => read_strip(request, edit heights, 900))
   if ground.height_at(Point { x: 1010, y: 1000 }) is some(sample) {
@@ -143,15 +142,29 @@ fn survey(edit ground: Terrain) {
   }
 }
 
-fn main() {
-  map = Area { west: 0, south: 0, east: 80_000, north: 50_000 }
-  var ground = Terrain(map, Point { x: 1000, y: 1000 }, side: 256, levels: 5)
-  survey(edit ground) catch problem {
+fn survey_and_save(edit ground: Terrain, bench: Area) {
+  survey(edit ground, bench) catch problem {
+    // The blast may not be marked yet, and then a flush would write over the new heights. So if
+    // this fails too, don't flush.
+    ground.mark_stale(bench, reconcile)
     ground.flush(save)
     fail problem
   }
 
   ground.flush(save)  // save 1 cells
+}
+
+fn main() {
+  map = Area { west: 0, south: 0, east: 80_000, north: 50_000 }
+  bench = Area { west: 1005, south: 980, east: 1100, north: 1020 }
+  var ground = Terrain(map, Point { x: 1000, y: 1000 }, side: 256, levels: 5)
+  survey_and_save(edit ground, bench) catch problem {
+    if ground.unsaved() > 0 {
+      Console.print("couldn't save {ground.unsaved().with_noun("correction", "corrections")}")
+    }
+
+    fail problem
+  }
 }
 ```
 
@@ -160,9 +173,22 @@ order. An answer to an earlier request fills its other cells, but not these. Cal
 heights can be read on every level. The area may be of any size, and what's off the map or outside the
 windows is ignored.
 
+**While any correction is unsaved, mark a blast in one call, whose area takes in all of it, before any
+move or flush.** The package can't know of new heights that it hasn't been told about, so otherwise these
+go wrong, with no warning:
+- A move or a flush gives a blasted cell's older correction to your ordinary save, which puts the old
+  ground back into the office's map.
+- With a rule, a call for one part of the blast can hand back a cell of another part as one to store,
+  which does the same.
+- With a rule, either of those can also leave the office's levels disagreeing, even if no blasted cell
+  was corrected.
+
+With nothing unsaved, you can mark a blast in as many calls as you like.
+
 **Flush before the office puts in new heights, if you can,** since any later save of those cells writes
 over them. Corrections that are still unsaved in those cells go to `mark_stale`'s `save`, and the cells
-then show whatever the office keeps. If that save fails, nothing changes, so call it again.
+then show whatever the office keeps. If that save fails, nothing changes and the blast isn't marked,
+so call it again before you move or flush. If you give up, `unsaved()` says how many corrections are left.
 
 With a rule, a correction beside the area can share a coarser cell with it, and then neither your
 height for that cell nor the office's is right. So `save` also gets the corrections of the cells that
@@ -332,7 +358,8 @@ Both are proved only if:
 - The order of a patch's views, and the exact count that `unsaved()` gives.
 
 tests/model.tests also runs random drives, with scans, blasts, late answers and failed saves, beside a
-plain model. test/readme.sh runs the three examples above, with and without a failed read.
+plain model. test/readme.sh runs the three examples above, with and without a failed read, and the
+third with each of its saves failing too.
 
 Your own `stet release` proves some of the claims again. test/release.sh releases each example as a new
 program, and also a program for each call.

@@ -392,6 +392,9 @@ pub fn Terrain.load_missing<E>(edit self, read: fn(Request, edit List<i32>) fail
 // If any of those cells has an unsaved correction, it first calls `save` once with all of them.
 // With a rule, that includes the cells that they're made from, so that the office can make them
 // again. If `save` fails, nothing changes.
+//
+// While any correction is unsaved, mark all of a blast in one call, before any move or flush.
+// Otherwise an older correction can be saved over the new heights.
 pub fn Terrain.mark_stale<E>(edit self, ground: Area, save: fn([Correction]) fails E) fails E {
   claim if fails { identical(self, old self) }
   claim if succeeds {

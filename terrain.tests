@@ -581,6 +581,22 @@ test "with a rule, the corrections that a stale cell is made from are handed bac
   expect terrain.flushed() == [corrected(0, 3, 3, 1800)]
 }
 
+test "with a rule, one call for a whole blast hands back all that the office needs to mend it" {
+  var terrain = flat_terrain(:mean)
+  terrain.correct(at(2, 1), 1400)
+  expect terrain.drive(8, 0) == [corrected(0, 2, 1, 1400)]
+  terrain.load_flat()
+  expect terrain.blast(box(0, 0, 4, 1)) == [corrected(1, 1, 0, 1100), corrected(2, 0, 0, 1025)]
+  expect terrain.unsaved() == 0
+
+  // The office has lowered (0, 0) and (3, 0) to 0, and made the cells above them again.
+  requests = terrain.requests()
+  expect strips(requests) == [(2, box(0, 0, 1, 1)), (1, box(0, 0, 2, 1))]
+  terrain.load(requests[0], [900])
+  terrain.load(requests[1], [750, 850])
+  expect terrain.height_at(at(3, 0)) == Sample { height: 850, level: 1 }
+}
+
 test "with a rule, a correction beside a stale area waits for the new heights" {
   var terrain = flat_terrain(:mean)
   terrain.blast(box(0, 0, 1, 1))

@@ -103,4 +103,5 @@ couldn't save 1 correction" '' "$refuse" '' $calls
 done
 
 blast_fails Unwritable "$reconciled
+900 from level 0
 couldn't save 1 correction" '' "$refuse"
