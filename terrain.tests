@@ -776,6 +776,24 @@ test "a place that can never be read doesn't hold up the ground beyond it" {
   expect terrain.patch(box(6, -4, 10, 4)) is not none
 }
 
+// Takes all of the requests, gives up those that have a cell, and answers the rest.
+fn Terrain.answer_all_but(edit self, unreadable: Point) {
+  for request in @requests() {
+    if request.area.has(unreadable) { @retry(request) } else { @answer(request) }
+  }
+}
+
+test "a corner that can't be read doesn't hold up the new strip beside it" {
+  var terrain = Terrain(mine, at(0, 0), 8, 1, lead: 0, slack: 0)
+  terrain.answer_all()
+  terrain.drive(5, 5)
+  first = try terrain.next_request()
+  expect first.area == box(1, 4, 9, 9)
+  terrain.retry(first)
+  terrain.answer_all_but(at(8, 8))
+  expect terrain.patch(box(4, 1, 9, 4)) is not none
+}
+
 type Hop = Int where -9 <= it <= 9
 
 test "however long reads fail, a level has at most four old strips and four new ones" (
