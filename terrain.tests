@@ -11,6 +11,13 @@ fn box(west: Coordinate, south: Coordinate, east: Coordinate, north: Coordinate)
 // No two cells of the mine have the same height, so one from the wrong place can't pass.
 fn ground(level: Level, x: Int, y: Int) -> i32 { i32((y * 2000 + x) * 32 + level) }
 
+fn cells_of(area: Area) -> List<Point> {
+  List.filled_by(
+    area.cell_count(),
+    i => at(area.west + i % area.columns(), area.south + i / area.columns()),
+  )
+}
+
 fn heights_for(request: Request) -> List<i32> {
   var heights = List<i32>()
   for y in request.area.south..request.area.north {
@@ -817,6 +824,27 @@ test "however long reads fail, a level has at most four old strips and four new 
 
   terrain.answer_all()
   expect terrain.is_loaded()
+}
+
+test "however few requests are taken and given up, none has both new and old ground" (seed: u64) {
+  side = each(4, 7, 12)
+  var terrain = Terrain(mine, at(0, 0), side, 1, lead: 0, slack: 0), rng = random.new(seed)
+  var given_up = Set<Point>()
+  terrain.answer_all()
+  for _ in 0..60 {
+    terrain.drive(terrain.position().x + rng.below(9) - 3, terrain.position().y + rng.below(9) - 4)
+    given_up.retain(cell => terrain.window(0).has(cell))
+    for request in List.filled_by(rng.below(4), _ => terrain.next_request()).filter_map(it => it) {
+      cells = cells_of(request.area)
+      expect cells.all(cell => given_up.has(cell)) or not cells.any(cell => given_up.has(cell))
+      given_up.extend(cells)
+      terrain.retry(request)
+    }
+
+    // Nor do they pile up.
+    var waiting = copy terrain
+    expect waiting.requests().size <= 12
+  }
 }
 
 test "the most levels work at the furthest corners of the largest map" {

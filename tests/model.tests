@@ -17,6 +17,7 @@ type World {
   disk: Map<Cell, i32> = Map(),
   latest: Map<Cell, i32> = Map(),  // Every accepted correction, saved or not, and every new height.
   answers: List<Answer> = [],
+  new_ground: Set<Cell> = Set(),  // The cells that haven't been requested since they last came in.
 }
 
 const mine = Area { west: -151, south: -23, east: 149, north: 130 }
@@ -132,7 +133,9 @@ fn World.follow_windows(edit self, handed_back: [Correction]) {
   position = @terrain.position()
   for level in 0..@terrain.levels() {
     for cell in cells_of(@terrain.window(level), level) {
-      if not @cells.has(cell) { @cells[cell] = :missing }
+      if @cells.has(cell) { continue }
+      @cells[cell] = :missing
+      @new_ground.add(cell)
     }
 
     if is_in(@terrain.map, position.x, position.y) {
@@ -189,9 +192,12 @@ fn World.request(edit self) -> ignorable Bool {
     expect cells.any(cell => @is_missing_underfoot(cell))
   }
 
+  // New ground is requested by itself, so nothing that has failed before can hold it up.
+  expect cells.all(cell => @new_ground.has(cell)) or not cells.any(cell => @new_ground.has(cell))
   for cell in cells {
     expect @cells.get(cell) is some(:missing)
     @cells[cell] = :asked(@answers.size)
+    _ = @new_ground.swap_remove(cell)
   }
 
   @answers.push(Answer { request, heights: cells.map(cell => @disk.get(cell) else original(cell)) })
