@@ -23,6 +23,7 @@ None.
     before then.
 12. A loaded cell that covers none of that area stays loaded, and isn't read again.
 13. A program that uses the package as README.md shows can be released.
+14. Giving up a request never joins its cells to ground that hadn't been requested.
 
 ## Other rules
 - For the order of requests, the direction of travel is that of the last move that went anywhere.
@@ -31,9 +32,9 @@ None.
   goes first, and then the coarsest.
 - If the vehicle is in a corner of the new ground, that corner comes with the northern or southern strip.
 - Moves with no request between them add up, to at most four new strips for each level.
-- Strips that were given up are merged into at most four for each level, unless a strip that's loaded
-  or still out lies beyond them, or a stale area has cut into them. They may be merged with stale
-  ground, but never with new ground.
+- Strips that were given up are merged into at most four for each level, unless a strip that wasn't
+  given up lies among or beyond them, or a stale area has cut into them. The only stale ground that's
+  merged with them is what went stale inside a request while it was out.
 - A stale area is one strip on each level, or several where part of it was missing already. A request
   that's out still fills its cells that cover none of the area.
 - If `mark_stale`'s save fails, nothing changes, so the old ground shows until a call succeeds.

@@ -5,12 +5,21 @@ import ./course { Course }
 // A strip to read from the height map. `area` is counted in the cells of `level`.
 pub type Request { pub readonly level: Level, pub readonly area: Area, ticket: Int }
 
-// A strip that hasn't arrived. It has no request until it's asked for, or if that was given up.
+type Stage = unasked | asked(Request) | given_up
+
+// A strip that hasn't arrived. One that's unasked is new ground, unless it's stale.
 //
 // While it has a request, it only loses cells, as they leave the window or go stale. That may cut
 // it into several gaps with the same request. So an answer can only fill cells that have been
 // waiting since it was asked for, and none of those can have been corrected.
-type Gap { area: Area, request: Request? }
+type Gap { area: Area, stage: Stage, is_stale: Bool = false }
+
+fn Gap.is_missing(self) -> Bool { @stage is not :asked(_) }
+
+// Says whether this is a piece of a request's strip, which may have gone stale since.
+fn Gap.is_part_of(self, request: Request) -> Bool {
+  @stage == :asked(request) or @is_stale and @stage is :unasked and request.area.encloses(@area)
+}
 
 // Every cell of `requested` is either loaded or in one gap, and nobody has asked for the rest of
 // the window. So however many moves go by between reads, they add up to at most four new strips.
@@ -24,7 +33,7 @@ pub type Gaps {
   claim @window.encloses(@requested)
   claim every gap in @list { @requested.encloses(gap.area) and not gap.area.is_empty() }
   claim every gap in @list {
-    if gap.request is some(request) {
+    if gap.stage is :asked(request) {
       request.area.encloses(gap.area) and request.level == @level and request.ticket <= @last_ticket
     }
   }
@@ -54,7 +63,7 @@ pub spec fn Gaps.status(self, cell: Point) -> Status {
   if not @window.has(cell) { return :outside }
   if not @requested.has(cell) { return :missing }
   gap = @list.first_where(gap => gap.area.has(cell)) else return :loaded
-  if gap.request is some(request) { :asked(request) } else { :missing }
+  if gap.stage is :asked(request) { :asked(request) } else { :missing }
 }
 
 pub spec fn Gaps.count(self) -> Int { @list.size }
@@ -65,7 +74,7 @@ pub spec fn Gaps.is_past(self, request: Request) -> Bool { request.ticket <= @la
 // Says whether a strip could be requested next. A new strip runs along one whole edge of
 // `requested`, which keeps that a rectangle. A corner goes with whichever of its edges is later.
 pub spec fn Gaps.is_offer(self, strip: Area) -> Bool {
-  (any gap in @list { gap.request is none and gap.area == strip })
+  (any gap in @list { gap.is_missing() and gap.area == strip })
     or not strip.is_empty()
       and if @requested.is_empty() {
         strip == @window
@@ -162,15 +171,15 @@ fn Gaps.not_missing(self, cells: Area) -> List<Gap> {
   }
 
   if cells.is_empty() { return [] }
-  var rest: List<Gap> = [Gap { area: cells, request: none }]
+  var rest: List<Gap> = [Gap { area: cells, stage: :unasked }]
   for gap in @list {
-    if gap.request is none { cut_out(edit rest, gap.area) }
+    if gap.is_missing() { cut_out(edit rest, gap.area) }
   }
 
   rest
 }
 
-// Makes a strip a gap of its own, with no request.
+// Makes a strip a stale gap of its own.
 fn Gaps.add_missing(edit self, strip: Area) {
   proved require @requested.encloses(strip) and not strip.is_empty()
   claim @window == old @window and @requested == old @requested
@@ -179,7 +188,7 @@ fn Gaps.add_missing(edit self, strip: Area) {
   }
 
   cut_out(edit @list, strip)
-  @list.push(Gap { area: strip, request: none })
+  @list.push(Gap { area: strip, stage: :unasked, is_stale: true })
 }
 
 // Takes an area's cells out of some gaps. What's left of each one keeps its request.
@@ -202,9 +211,8 @@ fn cut_out(edit gaps: List<Gap>, hole: Area) {
 // Says that each gap is a piece of an earlier one, and that only cells of the hole have been lost.
 spec fn is_cut(gaps: [Gap], before: [Gap], hole: Area) -> Bool {
   (every gap in gaps {
-    not gap.area.is_empty() and any whole in before {
-      whole.area.encloses(gap.area) and whole.request == gap.request
-    }
+    not gap.area.is_empty()
+      and any whole in before { whole.area.encloses(gap.area) and whole.stage == gap.stage }
   })
     and every cell: Point {
       if is_in_gap(before, cell) and not hole.has(cell) { is_in_gap(gaps, cell) }
@@ -232,10 +240,10 @@ pub fn Gaps.best_offer(self, course: Course, rival: Offer?) -> Offer? {
   var best = rival
   for at, gap in @list {
     invariant every earlier in @list[..at] {
-      if earlier.request is none { is_as_urgent(best, course.rank(@level, earlier.area)) }
+      if earlier.is_missing() { is_as_urgent(best, course.rank(@level, earlier.area)) }
     }
 
-    if gap.request is none { consider(edit best, course, @level, gap.area) }
+    if gap.is_missing() { consider(edit best, course, @level, gap.area) }
   }
 
   if not @has_unrequested() { return best }
@@ -247,7 +255,7 @@ pub fn Gaps.best_offer(self, course: Course, rival: Offer?) -> Offer? {
   borders = @window.borders(@requested)
   for at, strip in borders {
     invariant every gap in @list {
-      if gap.request is none { is_as_urgent(best, course.rank(@level, gap.area)) }
+      if gap.is_missing() { is_as_urgent(best, course.rank(@level, gap.area)) }
     }
 
     invariant every earlier in borders[..at] {
@@ -282,7 +290,7 @@ pub fn Gaps.put_on_offer(edit self, cell: Point) {
   if @requested.is_empty() or not @window.has(cell) { return }
   [western, eastern, _, _] = @window.borders(@requested)
   edge = if cell.x < @requested.west { western } else { eastern }
-  @list.push(Gap { area: edge, request: none })
+  @list.push(Gap { area: edge, stage: :unasked })
   @requested = @requested.joined(edge)
 }
 
@@ -303,9 +311,9 @@ pub fn Gaps.request(edit self, strip: Area) -> Request {
   @last_ticket += 1
   request = Request { level: @level, area: strip, ticket: @last_ticket }
   if edit @list.first_where(gap => gap.area == strip) is some(gap) {
-    gap.request = request
+    gap.stage = :asked(request)
   } else {
-    @list.push(Gap { area: strip, request })
+    @list.push(Gap { area: strip, stage: :asked(request) })
     @requested = if @requested.is_empty() { strip } else { @requested.joined(strip) }
   }
 
@@ -349,15 +357,15 @@ pub fn Gaps.reopen(edit self, request: Request) {
     @status(cell) == if was == :asked(request) { :missing } else { was }
   }
 
-  first = @find(request) else return
-  for index in first..@list.size {
-    if @list[index].request == request { @list[index].request = none }
+  if @find(request) is none { return }
+  for edit gap in @list {
+    if gap.is_part_of(request) { gap.stage = :given_up }
   }
 
   @merge_outer_gaps()
 }
 
-// Cuts the gaps that have no request and lie around the rest of `requested` into at most four.
+// Cuts the gaps that were given up and lie around the rest of `requested` into at most four.
 // Otherwise each move would add more for as long as reads fail. New ground is kept out of them, so
 // that a place that can't be read doesn't hold it up.
 fn Gaps.merge_outer_gaps(edit self) {
@@ -370,14 +378,14 @@ fn Gaps.merge_outer_gaps(edit self) {
   @widen(outer)
 }
 
-// Takes a gap that has no request off an edge of `requested`, or returns false if there's none.
+// Takes a gap that was given up off an edge of `requested`, or returns false if there's none.
 fn Gaps.remove_edge(edit self) -> Bool {
   claim @window == old @window and (old @requested).encloses(@requested)
   claim @list.size == old @list.size - Int(result)
   claim every cell: Point { @status(cell) == (old self).status(cell) }
 
   for index, gap in @list {
-    if gap.request is none and @requested.without_edge(gap.area) is some(rest) {
+    if gap.stage is :given_up and @requested.without_edge(gap.area) is some(rest) {
       @requested = rest
       _ = @list.remove(index)
       return true
@@ -387,14 +395,14 @@ fn Gaps.remove_edge(edit self) -> Bool {
   false
 }
 
-// Makes `requested` a larger area, whose extra cells become gaps with no request.
+// Makes `requested` a larger area, whose extra cells become gaps that were given up.
 fn Gaps.widen(edit self, outer: Area) {
   proved require @window.encloses(outer) and outer.encloses(@requested)
   claim @window == old @window
   claim every cell: Point { @status(cell) == (old self).status(cell) }
 
   for strip in outer.without(@requested) {
-    if not strip.is_empty() { @list.push(Gap { area: strip, request: none }) }
+    if not strip.is_empty() { @list.push(Gap { area: strip, stage: :given_up }) }
   }
 
   @requested = outer
@@ -402,5 +410,5 @@ fn Gaps.widen(edit self, outer: Area) {
 
 fn Gaps.find(self, request: Request) -> Size? {
   // Another Terrain's request can have the same ticket, so all of it has to match.
-  @list.find_where(gap => gap.request == request)
+  @list.find_where(gap => gap.stage == :asked(request))
 }
