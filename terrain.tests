@@ -486,6 +486,84 @@ test "marking an area again changes nothing, even after another that overlaps it
   expect terrain == once
 }
 
+// Says whether two strips have cells side by side in a row, or would make a rectangle.
+fn should_be_merged(a: Area, b: Area) -> Bool {
+  a.joined(b).cell_count() == a.cell_count() + b.cell_count()
+    or cells_of(a).any(cell => b.has(at(cell.x + 1, cell.y)))
+}
+
+// Checks that a level's requests have just these cells, once each, and aren't cut up for nothing.
+fn expect_whole_rows(requests: [Request], level: Level, expected: Set<Point>) {
+  areas = requests.filter(it => it.level == level).map(it => it.area)
+  cells = areas.flat_map(cells_of)
+  expect Set.of(cells) == expected and cells.size == expected.size
+  for a in areas { expect not areas.any(b => a != b and should_be_merged(a, b)) }
+}
+
+// They're small enough, and close enough together, that many of them overlap or touch.
+fn random_benches(seed: u64) -> List<Area> {
+  var rng = random.new(seed)
+  widest = 1 + rng.below(9)
+  List.filled_by(rng.below(200 / widest), _ => {
+    (west, south) = (rng.below(18) - 10, rng.below(18) - 10)
+    box(west, south, west + 1 + rng.below(widest), south + 1 + rng.below(widest))
+  })
+}
+
+fn Terrain.cells_under(self, benches: [Area], level: Level) -> Set<Point> {
+  Set.of(benches.flat_map(bench => cells_of(bench.at_level(level).within(@window(level)))))
+}
+
+test "however areas are marked, each stale cell is requested once, with the rest of its row" (
+  seed: u64,
+) {
+  var terrain = Terrain(mine, at(0, 0), 16, 3)
+  if each(true, false) { terrain.answer_all() } else { _ = terrain.requests() }
+  benches = random_benches(seed)
+  for bench in benches { terrain.blast(bench) }
+  once = terrain
+  for bench in benches { terrain.blast(bench) }
+  expect terrain == once
+
+  requests = terrain.requests()
+  for level in 0..3 {
+    expect_whole_rows(requests, level, terrain.cells_under(benches, level))
+  }
+}
+
+test "stale areas aren't cut up by reads that fail between them" (seed: u64) {
+  var terrain = Terrain(mine, at(0, 0), 40, 1)
+  terrain.answer_all()
+  benches = random_benches(seed)
+  for bench in benches {
+    terrain.blast(bench)
+    for request in terrain.requests() { terrain.retry(request) }
+  }
+
+  expect_whole_rows(terrain.requests(), 0, terrain.cells_under(benches, 0))
+}
+
+test "a request that stale areas have cut up is whole again if it's given up" (seed: u64) {
+  var terrain = Terrain(mine, at(0, 0), 40, 1)
+  terrain.answer_all()
+  terrain.blast(box(-18, -18, 18, 18))
+  request = try terrain.next_request()
+  for bench in random_benches(seed) { terrain.blast(bench) }
+  terrain.retry(request)
+  expect strips(terrain.requests()) == strips([request])
+}
+
+test "a stale place that can't be read doesn't hold up a later area that touches it" {
+  var terrain = Terrain(mine, at(0, 0), 8, 1)
+  terrain.answer_all()
+  terrain.blast(box(0, 0, 1, 2))
+  terrain.answer_all_but(at(0, 0))
+  terrain.blast(box(each(0, 1), 0, 3, 2))
+  terrain.retry(try terrain.next_request())
+  terrain.answer_all_but(at(0, 0))
+  expect terrain.patch(box(1, 0, 3, 2)) is not none
+}
+
 test "the largest stale area has each whole window read once" {
   far = area.max_coordinate
   everywhere = box(-far, -far, far, far)
