@@ -24,6 +24,7 @@ None.
 12. A loaded cell that covers none of that area stays loaded, and isn't read again.
 13. A program that uses the package as README.md shows can be released.
 14. Giving up a request never joins its cells to ground that hadn't been requested.
+15. However many areas I mark, each stale cell is requested once.
 
 ## Other rules
 - For the order of requests, the direction of travel is that of the last move that went anywhere.
@@ -35,8 +36,10 @@ None.
 - Strips that were given up are merged into at most four for each level, unless a strip that wasn't
   given up lies among or beyond them, or a stale area has cut into them. The only stale ground that's
   merged with them is what went stale inside a request while it was out.
-- A stale area is one strip on each level, or several where part of it was missing already. A request
-  that's out still fills its cells that cover none of the area.
+- Stale strips that were given up are also merged with each other where they touch.
+- A stale area by itself is one strip on each level. Any part of it that's new ground, or that was given
+  up, stays in its own strip. A request that's out still fills its cells that cover none of the area.
+- A move that trims stale strips doesn't merge what's left of them.
 - If `mark_stale`'s save fails, nothing changes, so the old ground shows until a call succeeds.
 - The vehicle may leave the map. The windows are cut off at its edge, and may be empty.
 - A point off the map has no height, even where a coarse cell reaches over the edge. An area that's

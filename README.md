@@ -244,8 +244,18 @@ levels, and not with the side.
 
 If you read in the background, limit how many requests are out at once, say to eight. Queries and
 `next_request` look through every strip that hasn't arrived, and strips that are out can't be merged.
-So with no limit, reads that keep timing out can add up to over a thousand strips. Each stale area
-adds strips too, until it's read, and `mark_stale` looks through them all.
+So with no limit, reads that keep timing out can add up to over a thousand strips.
+
+Stale areas that overlap or touch are merged into strips of whole rows, so the requests depend on the
+shape of the stale ground, and not on how many calls marked it. With five levels, 200 by 200 cells that
+are marked one at a time, in rows, take 10 ms and five requests. A slanting edge needs a request for
+each row, so 800 areas along a diagonal flight take 0.13 s and 1,744 requests.
+
+**Load what's missing after at most about 2,000 scattered areas.** Nothing refuses more, but areas that
+don't touch can't be merged, so the time to mark and load them grows with the square of their number.
+With five levels of 1024 by 1024, 1,000 take 0.14 s, 2,000 take 0.45 s and 10,000 take 7 s. The holes
+in a stale area count too, and so do cells that don't touch yet: those 200 by 200 take 4 s in a random
+order.
 
 bench/main.stet gave these times on a shared x86-64 server, with eight levels of 1024 by 1024 (33 MiB).
 They vary by up to a factor of two between runs.
@@ -258,7 +268,7 @@ They vary by up to a factor of two between runs.
 | `patch` | 25 ns |
 | `correct`, and handing that correction back | 12 ns and 15 ns |
 | `mark_stale` for 8 by 8 cells, with its strips stored | 2 µs |
-| The same for each of 1,000 areas, if they're all marked before any is read | 330 µs |
+| The same for each of 1,000 areas, if they're all marked before any is read | 130 µs |
 | With a rule, `correct`, and each cell of a large `correct_area` | 220 ns and 6 ns |
 
 ## What's proved

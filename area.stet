@@ -36,7 +36,7 @@ pub fn Area.rows(self) -> Int { @north - @south }
 
 pub fn Area.cell_count(self) -> Int { @columns() * @rows() }
 
-internal spec fn Area.south_west(self) -> Point { Point { x: @west, y: @south } }
+internal fn Area.south_west(self) -> Point { Point { x: @west, y: @south } }
 
 pub fn Area.is_empty(self) -> Bool { @west == @east or @south == @north }
 
@@ -51,6 +51,11 @@ pub fn Area.encloses(self, inner: Area) -> Bool {
 internal spec fn Area.overlaps(self, other: Area) -> Bool {
   max(@west, other.west) < min(@east, other.east)
     and max(@south, other.south) < min(@north, other.north)
+}
+
+// Says whether two areas overlap, or meet at an edge or a corner.
+internal fn Area.touches(self, other: Area) -> Bool {
+  @west <= other.east and other.west <= @east and @south <= other.north and other.south <= @north
 }
 
 // Returns the cells of a level that cover this area of level 0.
@@ -146,6 +151,32 @@ internal fn Area.without_edge(self, strip: Area) -> Area? {
   if strip == Area { ..self, north: strip.north } { return Area { ..self, south: strip.north } }
   if strip == Area { ..self, south: strip.south } { return Area { ..self, north: strip.south } }
   none
+}
+
+// Says whether two areas lie side by side, or one on top of the other makes a rectangle.
+internal fn Area.can_merge(self, other: Area) -> Bool {
+  if @east == other.west or @west == other.east {
+    max(@south, other.south) < min(@north, other.north)
+  } else {
+    @west == other.west and @east == other.east and (@north == other.south or @south == other.north)
+  }
+}
+
+// Returns two areas' cells in strips of whole rows, from south to north. Two of them may be empty.
+internal fn Area.merged(self, other: Area) -> [Area; 3] {
+  require @can_merge(other)
+  claim every point: Point {
+    result.count(strip => strip.has(point)) == Int(@has(point) or other.has(point))
+  }
+
+  claim every strip in result { @joined(other).encloses(strip) }
+
+  both = @joined(other)
+  shared = Area { ..both, south: max(@south, other.south), north: min(@north, other.north) }
+  if shared.is_empty() { return [shared, both, shared] }
+  southern = if @south < other.south { self } else { other }
+  northern = if @north > other.north { self } else { other }
+  [Area { ..southern, north: shared.south }, shared, Area { ..northern, south: shared.north }]
 }
 
 // Returns the strips from each edge of `inner` out to this area's own. They leave out the corners.

@@ -22,3 +22,11 @@ test "coarser cells round down, on both sides of zero" {
   expect Point { x: -1, y: 7 }.at_level(2) == Point { x: -1, y: 1 }
   expect area(-5, 0, 4, 5).at_level(2) == area(-2, 0, 1, 2)
 }
+
+test "areas that are side by side have their rows joined, and stacked ones have to match" {
+  expect area(0, 0, 2, 3).merged(area(2, 1, 5, 4))
+    == [area(0, 0, 2, 1), area(0, 1, 5, 3), area(2, 3, 5, 4)]
+  stacked = area(0, 3, 2, 4).merged(area(0, 0, 2, 3))
+  expect stacked.filter(strip => not strip.is_empty()) == [area(0, 0, 2, 4)]
+  expect not area(0, 0, 2, 3).can_merge(each(area(0, 3, 3, 4), area(2, 3, 4, 5), area(3, 0, 4, 3)))
+}

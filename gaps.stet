@@ -16,9 +16,17 @@ type Gap { area: Area, stage: Stage, is_stale: Bool = false }
 
 fn Gap.is_missing(self) -> Bool { @stage is not :asked(_) }
 
+fn Gap.is_newly_stale(self) -> Bool { @is_stale and @stage is :unasked }
+
+fn Gap.is_like(self, other: Gap) -> Bool { @stage == other.stage and @is_stale == other.is_stale }
+
+inline fn Gap.can_merge(self, other: Gap) -> Bool {
+  @area.can_merge(other.area) and @is_like(other)
+}
+
 // Says whether this is a piece of a request's strip, which may have gone stale since.
 fn Gap.is_part_of(self, request: Request) -> Bool {
-  @stage == :asked(request) or @is_stale and @stage is :unasked and request.area.encloses(@area)
+  @stage == :asked(request) or @is_newly_stale() and request.area.encloses(@area)
 }
 
 // Every cell of `requested` is either loaded or in one gap, and nobody has asked for the rest of
@@ -143,8 +151,8 @@ pub fn Gaps.move_to(edit self, window: Area) {
   @list.retain(gap => not gap.area.is_empty())
 }
 
-// Makes some cells missing, whether they were loaded or asked for. Those that are missing already
-// keep their strips, so a second call changes nothing.
+// Makes some cells missing, whether they were loaded or asked for, and merges them with the stale
+// ground that they touch. A second call changes nothing.
 pub fn Gaps.unload(edit self, cells: Area) {
   claim @window == old @window
   claim every cell: Point {
@@ -152,7 +160,9 @@ pub fn Gaps.unload(edit self, cells: Area) {
       == if cells.has(cell) and @window.has(cell) { :missing } else { (old self).status(cell) }
   }
 
-  added = @not_missing(cells.within(@requested))
+  stale = cells.within(@requested)
+  if @is_all_missing(stale) { return }
+  added = @without_new_or_given_up(stale)
   for at, gap in added {
     invariant every cell: Point {
       @status(cell) == if is_in_gap(added[..at], cell) { :missing } else { (old self).status(cell) }
@@ -160,10 +170,35 @@ pub fn Gaps.unload(edit self, cells: Area) {
 
     @add_missing(gap.area)
   }
+
+  @merge(gap => gap.area.touches(stale) and gap.is_newly_stale())
 }
 
-// Returns the parts of an area that are loaded or asked for.
-fn Gaps.not_missing(self, cells: Area) -> List<Gap> {
+fn Gaps.is_all_missing(self, cells: Area) -> Bool {
+  claim every cell: Point {
+    if result and cells.has(cell) { @status(cell) is :missing }
+  }
+
+  var rest: List<Area> = [cells]
+  while rest.pop() is some(strip) {
+    invariant every cell: Point {
+      if cells.has(cell) {
+        @status(cell) is :missing or any part in rest { part.has(cell) }
+      }
+    }
+
+    if strip.is_empty() { continue }
+    gap = @list.first_where(gap => gap.area.has(strip.south_west())) else return false
+    if not gap.is_missing() { return false }
+    rest.extend(strip.without(gap.area))
+  }
+
+  true
+}
+
+// New ground and strips that were given up stay as they are, so that neither is merged with the
+// other by way of a stale area.
+fn Gaps.without_new_or_given_up(self, cells: Area) -> List<Gap> {
   proved require @requested.encloses(cells)
   claim every gap in result { cells.encloses(gap.area) and not gap.area.is_empty() }
   claim every cell: Point {
@@ -173,7 +208,7 @@ fn Gaps.not_missing(self, cells: Area) -> List<Gap> {
   if cells.is_empty() { return [] }
   var rest: List<Gap> = [Gap { area: cells, stage: :unasked }]
   for gap in @list {
-    if gap.is_missing() { cut_out(edit rest, gap.area) }
+    if gap.is_missing() and not gap.is_newly_stale() { cut_out(edit rest, gap.area) }
   }
 
   rest
@@ -189,6 +224,70 @@ fn Gaps.add_missing(edit self, strip: Area) {
 
   cut_out(edit @list, strip)
   @list.push(Gap { area: strip, stage: :unasked, is_stale: true })
+}
+
+// Merges some gaps with those of their own kind, until no two lie side by side or make a rectangle.
+// That leaves only one way to cut a shape, however many pieces it came in.
+fn Gaps.merge(edit self, is_chosen: fn(Gap) -> Bool) {
+  claim @window == old @window
+  claim every cell: Point { @status(cell) == (old self).status(cell) }
+
+  // They go at the end of the list, so that the others are only looked at once.
+  var first = @list.size
+  for index in reverse 0..@list.size {
+    invariant every cell: Point { @status(cell) == (old self).status(cell) }
+
+    if not is_chosen(@list[index]) { continue }
+    first -= 1
+    @list.swap(index, first)
+  }
+
+  // No two of those from `first` up to `next` can be merged.
+  var next = first
+  while next < @list.size {
+    invariant every cell: Point { @status(cell) == (old self).status(cell) }
+
+    if @list[first..next].find_last_where(gap => gap.can_merge(@list[next])) is some(at) {
+      next -= 1
+      @list.swap(first + at, next)
+      @merge_with_next(next)
+    } else {
+      next += 1
+    }
+  }
+}
+
+// Merges a gap with the next one, and leaves those before them where they are.
+fn Gaps.merge_with_next(edit self, index: Size) {
+  require index + 1 < @list.size, @list[index].can_merge(@list[index + 1])
+  claim @window == old @window
+  claim every cell: Point { @status(cell) == (old self).status(cell) }
+
+  other = @list.remove(index + 1)
+  gap = @list.remove(index)
+  prove every it in old @list { it == gap or it == other or @list.has(it) }
+  spec rest = @list
+  [southern, middle, northern] = gap.area.merged(other.area)
+  @list.push(Gap { ..gap, area: middle })
+  if not southern.is_empty() { @list.push(Gap { ..gap, area: southern }) }
+  if not northern.is_empty() { @list.push(Gap { ..gap, area: northern }) }
+  prove every at, it in rest { @list[at] == it }
+  prove @list[rest.size] == Gap { ..gap, area: middle }
+  prove southern.is_empty() or @list[rest.size + 1] == Gap { ..gap, area: southern }
+  prove northern.is_empty() or @list[@list.size - 1] == Gap { ..gap, area: northern }
+  prove is_covered(old @list, @list)
+  prove is_covered(@list, old @list)
+}
+
+// Says that each cell of some gaps is in one of the others, and that the two are of the same kind.
+spec fn is_covered(gaps: [Gap], others: [Gap]) -> Bool {
+  every gap in gaps {
+    every cell: Point {
+      if gap.area.has(cell) {
+        any other in others { other.area.has(cell) and other.is_like(gap) }
+      }
+    }
+  }
 }
 
 // Takes an area's cells out of some gaps. What's left of each one keeps its request.
@@ -357,10 +456,18 @@ pub fn Gaps.reopen(edit self, request: Request) {
     @status(cell) == if was == :asked(request) { :missing } else { was }
   }
 
-  if @find(request) is none { return }
+  first = @find(request) else return
+  is_stale = @list[first].is_stale
   for edit gap in @list {
-    if gap.is_part_of(request) { gap.stage = :given_up }
+    if gap.is_part_of(request) { gap = Gap { area: gap.area, stage: :given_up, is_stale } }
   }
+
+  // Its pieces go back together. Stale strips are seldom outer ones, so they merge where they
+  // touch.
+  @merge(gap => {
+    is_neighbor = is_stale and gap.is_stale and gap.area.touches(request.area)
+    gap.stage is :given_up and (request.area.encloses(gap.area) or is_neighbor)
+  })
 
   @merge_outer_gaps()
 }
