@@ -750,6 +750,29 @@ test "a parked vehicle that wavers by half of the slack requests nothing, but on
   expect requests_for_wavering(4) == 0 and requests_for_wavering(5) == 500
 }
 
+// Drives along a road with the default lead and slack. Returns how many cells were read for each
+// hundred different ones, rounded up.
+fn percent_read(side: Side, road: [Point]) -> Int {
+  var terrain = Terrain(box(-1_000_000, -1_000_000, 1_000_000, 1_000_000), road[0], side, 5)
+  var seen = Set<(Level, Point)>(), total = 0
+  for point in road {
+    terrain.drive(point.x, point.y)
+    terrain.load_missing((request, edit heights) => {
+      heights.grow_by(request.area.cell_count(), 1000)
+      total += heights.size
+      for cell in cells_of(request.area) { seen.add((request.level, cell)) }
+    })
+  }
+
+  (100 * total).ceil_div(seen.size)
+}
+
+test "small windows read at most a tenth more than the ground along a slanting road" {
+  (side, north, steps) = each((16, 1, 2), (48, 2, 5), (32, 3, 7))
+  road = List.filled_by(2001, i => at(i - north * i / steps, north * i / steps))
+  expect percent_read(side, road) <= 110
+}
+
 test "settings that could leave the vehicle outside its window are refused" {
   expect Terrain(mine, at(0, 0), 8, 1, lead: 3, slack: 1) fails :too_far_off_centre
   expect Terrain(mine, at(0, 0), 9, 1, lead: 3, slack: 1) succeeds
