@@ -27,6 +27,16 @@ test "after a turn, the lead swings to the new direction" {
   expect lead_of(course).0 == -16 and -8 <= lead_of(course).1 <= -7
 }
 
+test "even the shortest lead swings round after a turn" {
+  (lead, slack, sign) = (each(1..16), each(0..3), each(-1, 1))
+  var course = Course(origin, lead, slack)
+  drive(edit course, 100, 0, sign)
+  drive(edit course, max(24, 4 * lead), sign, 0)
+  expect lead_of(course).0 * sign >= lead - slack and lead_of(course).1.abs() <= slack
+  drive(edit course, max(24, 4 * lead), 0, -sign)
+  expect lead_of(course).0.abs() <= slack and lead_of(course).1 * -sign >= lead - slack
+}
+
 test "a wavering position leaves the centre alone" {
   var course = Course(origin, 16, 2)
   for _ in 0..50 {

@@ -773,6 +773,32 @@ test "small windows read at most a tenth more than the ground along a slanting r
   expect percent_read(side, road) <= 110
 }
 
+// Returns the cells that a vehicle is seen in along a straight line, at an uneven speed. Half of
+// the lines are close to an axis, where a step across the road looks most like a turn.
+fn straight_road(edit rng: random.Rng) -> List<Point> {
+  slant = rng.below([100, 1001][rng.below(2)])
+  (along, across) = (1000 * (2 * rng.below(2) - 1), slant * (2 * rng.below(2) - 1))
+  (east, north) = if rng.below(2) == 0 { (along, across) } else { (across, along) }
+  top_speed = [1000, 2000, 8000][rng.below(3)]
+
+  // These are in millionths of a cell.
+  var x = rng.below(32_000_000), y = rng.below(32_000_000)
+  List.filled_by(600_000 / top_speed, _ => {
+    speed = rng.below(top_speed)
+    x += east * speed
+    y += north * speed
+    at(x.floor_div(1_000_000), y.floor_div(1_000_000))
+  })
+}
+
+test "at any side, a straight road at any slant reads at most a tenth more than its ground" (
+  seed: u64,
+) {
+  var rng = random.new(seed)
+  side = 1 + rng.below(each(12, 32, 100))
+  expect percent_read(side, straight_road(edit rng)) <= 110
+}
+
 test "settings that could leave the vehicle outside its window are refused" {
   expect Terrain(mine, at(0, 0), 8, 1, lead: 3, slack: 1) fails :too_far_off_centre
   expect Terrain(mine, at(0, 0), 9, 1, lead: 3, slack: 1) succeeds
