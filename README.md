@@ -221,8 +221,9 @@ coarser cells again by the rule, or the levels will stop agreeing.
 - **Direction of travel.** The windows' centre runs up to `lead` cells ahead of the vehicle (a quarter
   of the side by default). It only moves when it's more than `slack` cells out of place (a
   thirty-second). Strips under the vehicle are requested first, and then those ahead of it, beside it
-  and behind it. Give `slack` at least 1, though its default is 0 for a side under 32. With none, the
-  windows rock back and forth on a slanting road, and read up to half as much again.
+  and behind it. With the defaults, at any side, a straight road at any slant reads at most a tenth
+  more than its ground. To keep that so with a slack under 2, the centre may stay up to two cells to one
+  side after a turn, until the vehicle has kept to one row or column for 24 cells.
 - **Wavering.** Make `slack` at least twice as wide as a parked vehicle's position wavers, since each
   step also swings the lead. Within `slack / 2` cells of the start, wavering loads nothing. After a
   drive, the centre may be out of place already, so the first waverings can move the windows. That
@@ -359,6 +360,7 @@ Both are proved only if:
 - That the cell under the vehicle is in reach, within the limit above.
 - That the centre leads the vehicle and swings round after a turn. Only its distance from the vehicle
   is proved.
+- That a straight road reads at most a tenth more than its ground.
 - That strips ahead come before those beside and behind. The strip that ranks best is proved to be
   chosen, but the rank and the direction of travel are only tested.
 - That wavering beyond the limit can keep moving the windows.

@@ -10,6 +10,14 @@ pub type Reach = Int where 0 <= it < 1 << 15
 // The offset is kept in fractions of a cell, so that rounding doesn't bend it toward an axis.
 const parts_per_cell = 1 << 12
 
+// A slanting road is a staircase, whose steps swing the centre's target back by up to this many
+// cells.
+const sway = 2
+
+// A vehicle that keeps to one row or column for this many cells is taken to have turned onto it. If
+// that was only a long stair, it costs about two wasted strips for this many useful ones.
+const longest_stair = 24
+
 pub type Course {
   pub readonly lead: Reach,
   pub readonly slack: Reach,
@@ -17,13 +25,22 @@ pub type Course {
   pub readonly centre: Point,
   offset: (Int, Int),   // From the vehicle to where the centre should be.
   heading: (Int, Int),  // The last step that went anywhere.
+  entered: Point,       // The x where it came into this row, and the y for this column.
 }
   claim (@centre.x - @position.x).abs() <= @lead + @slack
   claim (@centre.y - @position.y).abs() <= @lead + @slack
   claim @offset.0.abs() <= @lead * parts_per_cell and @offset.1.abs() <= @lead * parts_per_cell
 
 pub fn Course.new(start: Point, lead: Reach, slack: Reach) -> Course {
-  Course { lead, slack, position: start, centre: start, offset: (0, 0), heading: (0, 0) }
+  Course {
+    lead,
+    slack,
+    position: start,
+    centre: start,
+    offset: (0, 0),
+    heading: (0, 0),
+    entered: start,
+  }
 }
 
 // Each step is added to the offset, which is then cut back to `lead`. So it swings round over the
@@ -39,12 +56,18 @@ pub fn Course.moved_to(self, position: Point) -> Course {
     @lead * parts_per_cell,
   )
 
-  centre = Point {
-    x: follow(@centre.x, position.x + offset.0 / parts_per_cell, @slack),
-    y: follow(@centre.y, position.y + offset.1 / parts_per_cell, @slack),
+  entered = Point {
+    x: if heading.1 == 0 { @entered.x } else { position.x },
+    y: if heading.0 == 0 { @entered.y } else { position.y },
   }
 
-  Course { ..self, position, centre, offset, heading }
+  run = (position.x - entered.x, position.y - entered.y)
+  centre = Point {
+    x: follow(@centre.x, position.x + offset.0 / parts_per_cell, @slack, heading.0, run.1),
+    y: follow(@centre.y, position.y + offset.1 / parts_per_cell, @slack, heading.1, run.0),
+  }
+
+  Course { ..self, position, centre, offset, heading, entered }
 }
 
 // Where a strip's nearest cell is, from most to least urgent. The last three are quarters of a
@@ -114,8 +137,15 @@ spec fn is_between(n: Int, a: Int, b: Int) -> Bool { min(a, b) <= n <= max(a, b)
 // Stays put until the target is more than `slack` away, so that strips are thick enough to be worth
 // a read. A step moves the target twice, by the position and by the offset, so the slack only
 // absorbs a wavering of half its size.
-fn follow(current: Coordinate, target: Int, slack: Reach) -> Coordinate {
-  if (target - current).abs() <= slack { return current }
+//
+// `step` is the vehicle's last along this axis, and `run` is how far it has gone without one.
+fn follow(current: Coordinate, target: Int, slack: Reach, step: Int, run: Int) -> Coordinate {
+  pull = target - current
+  if pull.abs() <= slack { return current }
+
+  // A small slack doesn't absorb the sway, and following that would rock the windows.
+  is_sway = pull.abs() <= sway and pull.sign() != step.sign() and run.abs() < longest_stair
+  if is_sway { return current }
 
   // There's no ground to look ahead to past the last coordinate.
   target.clamp(-area.max_coordinate, area.max_coordinate)
