@@ -48,6 +48,11 @@ pub type Gaps {
   claim are_apart(@list)
   claim every method { @level == old @level and @last_ticket >= old @last_ticket }
 
+  // Ground is new from when it comes in until it's requested, whatever is given up or goes stale.
+  claim every pub method except [move_to, request] {
+    every cell: Point { @is_new(cell) == (old self).is_new(cell) }
+  }
+
 // No two gaps share a cell.
 spec fn are_apart(gaps: [Gap]) -> Bool {
   every i, a in gaps {
@@ -72,6 +77,17 @@ pub spec fn Gaps.status(self, cell: Point) -> Status {
   if not @requested.has(cell) { return :missing }
   gap = @list.first_where(gap => gap.area.has(cell)) else return :loaded
   if gap.stage is :asked(request) { :asked(request) } else { :missing }
+}
+
+// Says whether a cell hasn't been requested since it came into the window.
+pub spec fn Gaps.is_new(self, cell: Point) -> Bool {
+  @window.has(cell) and not @requested.has(cell) or is_in_new_gap(@list, cell)
+}
+
+spec fn is_in_new_gap(gaps: [Gap], cell: Point) -> Bool {
+  any gap in gaps {
+    gap.area.has(cell) and gap.stage is :unasked and not gap.is_stale
+  }
 }
 
 pub spec fn Gaps.count(self) -> Int { @list.size }
@@ -145,6 +161,10 @@ pub fn Gaps.move_to(edit self, window: Area) {
       == if not window.has(cell) { :outside } else if was is :outside { :missing } else { was }
   }
 
+  claim every cell: Point {
+    @is_new(cell) == (window.has(cell) and ((old self).is_new(cell) or not (old @window).has(cell)))
+  }
+
   @window = window
   @requested = @requested.within(window)
   for edit gap in @list { gap.area = gap.area.within(window) }
@@ -167,6 +187,8 @@ pub fn Gaps.unload(edit self, cells: Area) {
     invariant every cell: Point {
       @status(cell) == if is_in_gap(added[..at], cell) { :missing } else { (old self).status(cell) }
     }
+
+    invariant every cell: Point { @is_new(cell) == (old self).is_new(cell) }
 
     @add_missing(gap.area)
   }
@@ -205,9 +227,15 @@ fn Gaps.without_new_or_given_up(self, cells: Area) -> List<Gap> {
     if cells.has(cell) and @status(cell) is not :missing { is_in_gap(result, cell) }
   }
 
+  claim every cell: Point { not (is_in_gap(result, cell) and @is_new(cell)) }
+
   if cells.is_empty() { return [] }
   var rest: List<Gap> = [Gap { area: cells, stage: :unasked }]
-  for gap in @list {
+  for at, gap in @list {
+    invariant every cell: Point {
+      not (is_in_gap(rest, cell) and is_in_new_gap(@list[..at], cell))
+    }
+
     if gap.is_missing() and not gap.is_newly_stale() { cut_out(edit rest, gap.area) }
   }
 
@@ -217,6 +245,8 @@ fn Gaps.without_new_or_given_up(self, cells: Area) -> List<Gap> {
 // Makes a strip a stale gap of its own.
 fn Gaps.add_missing(edit self, strip: Area) {
   proved require @requested.encloses(strip) and not strip.is_empty()
+  proved require every cell: Point { not (strip.has(cell) and @is_new(cell)) }
+  claim every cell: Point { @is_new(cell) == (old self).is_new(cell) }
   claim @window == old @window and @requested == old @requested
   claim every cell: Point {
     @status(cell) == if strip.has(cell) { :missing } else { (old self).status(cell) }
@@ -229,13 +259,12 @@ fn Gaps.add_missing(edit self, strip: Area) {
 // Merges some gaps with those of their own kind, until no two lie side by side or make a rectangle.
 // That leaves only one way to cut a shape, however many pieces it came in.
 fn Gaps.merge(edit self, is_chosen: fn(Gap) -> Bool) {
-  claim @window == old @window
-  claim every cell: Point { @status(cell) == (old self).status(cell) }
+  claim @is_regrouped(old self)
 
   // They go at the end of the list, so that the others are only looked at once.
   var first = @list.size
   for index in reverse 0..@list.size {
-    invariant every cell: Point { @status(cell) == (old self).status(cell) }
+    invariant @is_regrouped(old self)
 
     if not is_chosen(@list[index]) { continue }
     first -= 1
@@ -245,7 +274,7 @@ fn Gaps.merge(edit self, is_chosen: fn(Gap) -> Bool) {
   // No two of those from `first` up to `next` can be merged.
   var next = first
   while next < @list.size {
-    invariant every cell: Point { @status(cell) == (old self).status(cell) }
+    invariant @is_regrouped(old self)
 
     if @list[first..next].find_last_where(gap => gap.can_merge(@list[next])) is some(at) {
       next -= 1
@@ -257,11 +286,17 @@ fn Gaps.merge(edit self, is_chosen: fn(Gap) -> Bool) {
   }
 }
 
+// Says that nothing has changed but how the gaps are cut.
+spec fn Gaps.is_regrouped(self, before: Gaps) -> Bool {
+  @window == before.window and every cell: Point {
+    @status(cell) == before.status(cell) and @is_new(cell) == before.is_new(cell)
+  }
+}
+
 // Merges a gap with the next one, and leaves those before them where they are.
 fn Gaps.merge_with_next(edit self, index: Size) {
   require index + 1 < @list.size, @list[index].can_merge(@list[index + 1])
-  claim @window == old @window
-  claim every cell: Point { @status(cell) == (old self).status(cell) }
+  claim @is_regrouped(old self)
 
   other = @list.remove(index + 1)
   gap = @list.remove(index)
@@ -311,7 +346,7 @@ fn cut_out(edit gaps: List<Gap>, hole: Area) {
 spec fn is_cut(gaps: [Gap], before: [Gap], hole: Area) -> Bool {
   (every gap in gaps {
     not gap.area.is_empty()
-      and any whole in before { whole.area.encloses(gap.area) and whole.stage == gap.stage }
+      and any whole in before { whole.area.encloses(gap.area) and whole.is_like(gap) }
   })
     and every cell: Point {
       if is_in_gap(before, cell) and not hole.has(cell) { is_in_gap(gaps, cell) }
@@ -407,6 +442,17 @@ pub fn Gaps.request(edit self, strip: Area) -> Request {
     }
   }
 
+  // New ground is requested by itself, so nothing that was given up can hold it up.
+  claim every cell: Point {
+    if strip.has(cell) {
+      (old self).is_new(cell) == (old self).is_new(strip.south_west())
+    }
+  }
+
+  claim every cell: Point {
+    @is_new(cell) == ((old self).is_new(cell) and not strip.has(cell))
+  }
+
   @last_ticket += 1
   request = Request { level: @level, area: strip, ticket: @last_ticket }
   if edit @list.first_where(gap => gap.area == strip) is some(gap) {
@@ -476,11 +522,13 @@ pub fn Gaps.reopen(edit self, request: Request) {
 // Otherwise each move would add more for as long as reads fail. New ground is kept out of them, so
 // that a place that can't be read doesn't hold it up.
 fn Gaps.merge_outer_gaps(edit self) {
-  claim @window == old @window
-  claim every cell: Point { @status(cell) == (old self).status(cell) }
+  claim @is_regrouped(old self)
 
   outer = @requested
-  while @remove_edge() { decreases @list.size }
+  while @remove_edge() {
+    invariant every cell: Point { is_in_new_gap(@list, cell) == is_in_new_gap(old @list, cell) }
+    decreases @list.size
+  }
 
   @widen(outer)
 }
@@ -490,6 +538,8 @@ fn Gaps.remove_edge(edit self) -> Bool {
   claim @window == old @window and (old @requested).encloses(@requested)
   claim @list.size == old @list.size - Int(result)
   claim every cell: Point { @status(cell) == (old self).status(cell) }
+
+  claim every cell: Point { is_in_new_gap(@list, cell) == is_in_new_gap(old @list, cell) }
 
   for index, gap in @list {
     if gap.stage is :given_up and @requested.without_edge(gap.area) is some(rest) {
@@ -507,6 +557,9 @@ fn Gaps.widen(edit self, outer: Area) {
   proved require @window.encloses(outer) and outer.encloses(@requested)
   claim @window == old @window
   claim every cell: Point { @status(cell) == (old self).status(cell) }
+
+  claim @requested == outer
+  claim every cell: Point { is_in_new_gap(@list, cell) == is_in_new_gap(old @list, cell) }
 
   for strip in outer.without(@requested) {
     if not strip.is_empty() { @list.push(Gap { area: strip, stage: :given_up }) }
