@@ -231,11 +231,7 @@ fn Gaps.without_new_or_given_up(self, cells: Area) -> List<Gap> {
 
   if cells.is_empty() { return [] }
   var rest: List<Gap> = [Gap { area: cells, stage: :unasked }]
-  for at, gap in @list {
-    invariant every cell: Point {
-      not (is_in_gap(rest, cell) and is_in_new_gap(@list[..at], cell))
-    }
-
+  for gap in @list {
     if gap.is_missing() and not gap.is_newly_stale() { cut_out(edit rest, gap.area) }
   }
 
@@ -264,6 +260,7 @@ fn Gaps.merge(edit self, is_chosen: fn(Gap) -> Bool) {
   // They go at the end of the list, so that the others are only looked at once.
   var first = @list.size
   for index in reverse 0..@list.size {
+    // Without this the proof is a long search, which a user's release may have to repeat.
     invariant @is_regrouped(old self)
 
     if not is_chosen(@list[index]) { continue }
@@ -306,7 +303,6 @@ fn Gaps.merge_with_next(edit self, index: Size) {
   @list.push(Gap { ..gap, area: middle })
   if not southern.is_empty() { @list.push(Gap { ..gap, area: southern }) }
   if not northern.is_empty() { @list.push(Gap { ..gap, area: northern }) }
-  prove every at, it in rest { @list[at] == it }
   prove @list[rest.size] == Gap { ..gap, area: middle }
   prove southern.is_empty() or @list[rest.size + 1] == Gap { ..gap, area: southern }
   prove northern.is_empty() or @list[@list.size - 1] == Gap { ..gap, area: northern }
@@ -525,10 +521,7 @@ fn Gaps.merge_outer_gaps(edit self) {
   claim @is_regrouped(old self)
 
   outer = @requested
-  while @remove_edge() {
-    invariant every cell: Point { is_in_new_gap(@list, cell) == is_in_new_gap(old @list, cell) }
-    decreases @list.size
-  }
+  while @remove_edge() { decreases @list.size }
 
   @widen(outer)
 }

@@ -389,7 +389,6 @@ pub fn Ring.coarser_heights(self, rule: Rule, cells: Area, bounds: Area) -> List
     invariant made.size == (y - cells.south) * cells.columns()
 
     for x in cells.west..cells.east {
-      invariant made.size == (y - cells.south) * cells.columns() + x - cells.west
       invariant every cell: Point {
         if cells.has(cell) and (cell.y, cell.x) < (y, x) {
           rule.gives(@heights_under(cell), height_of(cell, cells, made))
