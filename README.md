@@ -275,7 +275,7 @@ They vary by up to a factor of two between runs.
 ## What's proved
 
 These hold for any side and number of levels, after any sequence of calls. The claims are in
-terrain.stet, resurvey.stet, stale.stet, proved.stet, agreement.stet and wavering.stet.
+terrain.stet, resurvey.stet, stale.stet, gaps.stet, proved.stet, agreement.stet and wavering.stet.
 
 A cell in a window is *loaded* if it has a height, *waiting* if a request for it is out, and otherwise
 *missing*.
@@ -334,6 +334,8 @@ Both are proved only if:
   nothing in its array, and no two of its cells share a slot.
 - `next_request` asks only for missing cells, and is none only if there are none. If the cell under the
   vehicle is missing on any level, it asks for such a cell.
+- A request is either all new ground or has none, whatever has been given up or marked stale. New ground
+  is what hasn't been requested since it came into its window.
 - An answer of the right size loads just the cells that have waited for it since it was requested, each
   with its own height. So a late or repeated one can't undo a correction, even one that has been saved.
   `retry` makes just those cells missing again.
@@ -365,6 +367,9 @@ Both are proved only if:
   chosen, but the rank and the direction of travel are only tested.
 - That wavering beyond the limit can keep moving the windows.
 - That moves with no request between them add up to a few strips, and so do requests that are given up.
+- That stale areas that overlap or touch are merged into whole rows, and how long that takes. Only that
+  merging leaves the same cells missing is proved.
+- That a strip that was given up doesn't hold up a stale area that's marked later.
 - That marking an area twice leaves the same strips as marking it once. Only that it leaves the same
   cells missing is proved.
 - The order of a patch's views, and the exact count that `unsaved()` gives.
@@ -374,4 +379,4 @@ plain model. test/readme.sh runs the three examples above, with and without a fa
 third with each of its saves failing too.
 
 Your own `stet release` proves some of the claims again. test/release.sh releases each example as a new
-program, and also a program for each call.
+program, and also a program for each call. test/blasts.sh times many stale areas in a built program.

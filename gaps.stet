@@ -440,8 +440,8 @@ pub fn Gaps.request(edit self, strip: Area) -> Request {
 
   // New ground is requested by itself, so nothing that was given up can hold it up.
   claim every cell: Point {
-    if strip.has(cell) {
-      (old self).is_new(cell) == (old self).is_new(strip.south_west())
+    if result.area.has(cell) {
+      (old self).is_new(cell) == (old self).is_new(result.area.south_west())
     }
   }
 
