@@ -2,7 +2,7 @@
 # Many stale areas that overlap or touch have to take under a second, in requests that are worth reading.
 set -eu
 mkdir -p tmp/blasts
-stet build test/blasts/main.stet -o tmp/blasts/main > tmp/blasts/log 2>&1 || { cat tmp/blasts/log; exit 1; }
+stet build bench/blasts.stet -o tmp/blasts/main > tmp/blasts/log 2>&1 || { cat tmp/blasts/log; exit 1; }
 
 # Takes a pattern of areas, how many cells are stale, and the most requests that may ask for them.
 check() {
@@ -18,3 +18,5 @@ check() {
 check growing 479720 20
 check flight 226394 5000
 check cells 53372 500
+check waiting 1526852 5
+check given_up 1526852 2500
