@@ -250,13 +250,13 @@ So with no limit, reads that keep timing out can add up to over a thousand strip
 Stale areas that overlap or touch are merged into strips of whole rows, so the requests depend on the
 shape of the stale ground, and not on how many calls marked it. With five levels, 200 by 200 cells that
 are marked one at a time, in rows, take 10 ms and five requests. A slanting edge needs a request for
-each row, so 800 areas along a diagonal flight take 0.13 s and 1,744 requests.
+each row, so 800 areas along a diagonal flight take 0.07 s and 1,744 requests.
 
 **Load what's missing after at most about 2,000 scattered areas.** Nothing refuses more, but areas that
 don't touch can't be merged, so the time to mark and load them grows with the square of their number.
-With five levels of 1024 by 1024, 1,000 take 0.14 s, 2,000 take 0.45 s and 10,000 take 7 s. The holes
-in a stale area count too, and so do cells that don't touch yet: those 200 by 200 take 4 s in a random
-order.
+With five levels of 1024 by 1024, 1,000 take 0.12 s, 2,000 take 0.4 s and 10,000 take 6 s. Holes and
+given-up strips in a stale area count too, and so do cells that don't touch yet: those 200 by 200 take
+2.2 s in a random order.
 
 bench/main.stet gave these times on a shared x86-64 server, with eight levels of 1024 by 1024 (33 MiB).
 They vary by up to a factor of two between runs.

@@ -36,7 +36,7 @@ pub fn Area.rows(self) -> Int { @north - @south }
 
 pub fn Area.cell_count(self) -> Int { @columns() * @rows() }
 
-internal fn Area.south_west(self) -> Point { Point { x: @west, y: @south } }
+internal spec fn Area.south_west(self) -> Point { Point { x: @west, y: @south } }
 
 pub fn Area.is_empty(self) -> Bool { @west == @east or @south == @north }
 
@@ -48,7 +48,7 @@ pub fn Area.encloses(self, inner: Area) -> Bool {
   @west <= inner.west and inner.east <= @east and @south <= inner.south and inner.north <= @north
 }
 
-internal spec fn Area.overlaps(self, other: Area) -> Bool {
+internal fn Area.overlaps(self, other: Area) -> Bool {
   max(@west, other.west) < min(@east, other.east)
     and max(@south, other.south) < min(@north, other.north)
 }
@@ -56,6 +56,12 @@ internal spec fn Area.overlaps(self, other: Area) -> Bool {
 // Says whether two areas overlap, or meet at an edge or a corner.
 internal fn Area.touches(self, other: Area) -> Bool {
   @west <= other.east and other.west <= @east and @south <= other.north and other.south <= @north
+}
+
+// Returns how many steps along rows and columns there are from the middle of `outer` to this area.
+internal fn Area.distance_from_middle(self, outer: Area) -> Int {
+  (x, y) = ((outer.west + outer.east) / 2, (outer.south + outer.north) / 2)
+  (x.clamp(@west, @east) - x).abs() + (y.clamp(@south, @north) - y).abs()
 }
 
 // Returns the cells of a level that cover this area of level 0.

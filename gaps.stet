@@ -180,62 +180,56 @@ pub fn Gaps.unload(edit self, cells: Area) {
       == if cells.has(cell) and @window.has(cell) { :missing } else { (old self).status(cell) }
   }
 
-  stale = cells.within(@requested)
-  if @is_all_missing(stale) { return }
-  added = @without_new_or_given_up(stale)
-  for at, gap in added {
+  added = to_unload(cells.within(@requested), @list)
+  for at, strip in added {
     invariant every cell: Point {
-      @status(cell) == if is_in_gap(added[..at], cell) { :missing } else { (old self).status(cell) }
+      @status(cell)
+        == if is_in_strip(added[..at], cell) { :missing } else { (old self).status(cell) }
     }
 
     invariant every cell: Point { @is_new(cell) == (old self).is_new(cell) }
 
-    @add_missing(gap.area)
-  }
+    @add_missing(strip)
 
-  @merge(gap => gap.area.touches(stale) and gap.is_newly_stale())
+    // What's left of a request is merged too, or each later area would cut up every piece of it.
+    @merge(gap => gap.area.touches(strip) and (gap.is_newly_stale() or not gap.is_missing()))
+  }
 }
 
-fn Gaps.is_all_missing(self, cells: Area) -> Bool {
+// Returns parts of an area that take in all of its cells that are loaded or asked for. They leave
+// out new ground and strips that were given up, so that a stale area never joins one to the other.
+fn to_unload(cells: Area, gaps: [Gap]) -> List<Area> {
+  claim every strip in result { cells.encloses(strip) and not strip.is_empty() }
   claim every cell: Point {
-    if result and cells.has(cell) { @status(cell) is :missing }
+    not (is_in_strip(result, cell) and is_in_new_gap(gaps, cell))
   }
 
-  var rest: List<Area> = [cells]
-  while rest.pop() is some(strip) {
-    invariant every cell: Point {
-      if cells.has(cell) {
-        @status(cell) is :missing or any part in rest { part.has(cell) }
-      }
+  claim every cell: Point {
+    if cells.has(cell) {
+      is_in_strip(result, cell) or any gap in gaps { gap.is_missing() and gap.area.has(cell) }
     }
-
-    if strip.is_empty() { continue }
-    gap = @list.first_where(gap => gap.area.has(strip.south_west())) else return false
-    if not gap.is_missing() { return false }
-    rest.extend(strip.without(gap.area))
   }
 
-  true
-}
-
-// New ground and strips that were given up stay as they are, so that neither is merged with the
-// other by way of a stale area.
-fn Gaps.without_new_or_given_up(self, cells: Area) -> List<Gap> {
-  proved require @requested.encloses(cells)
-  claim every gap in result { cells.encloses(gap.area) and not gap.area.is_empty() }
-  claim every cell: Point {
-    if cells.has(cell) and @status(cell) is not :missing { is_in_gap(result, cell) }
-  }
-
-  claim every cell: Point { not (is_in_gap(result, cell) and @is_new(cell)) }
+  claim terminates
+  decreases cells.columns() + cells.rows()
 
   if cells.is_empty() { return [] }
-  var rest: List<Gap> = [Gap { area: cells, stage: :unasked }]
-  for gap in @list {
-    if gap.is_missing() and not gap.is_newly_stale() { cut_out(edit rest, gap.area) }
-  }
+  missing = gaps.filter(gap => gap.area.overlaps(cells) and gap.is_missing())
 
-  rest
+  // Cutting near the middle shares out the other gaps, which keeps the recursion shallow.
+  hole = missing.min_by(gap => gap.area.distance_from_middle(cells)) else return [cells]
+  [west, east, south, north] = cells.without(hole.area)
+  parts = to_unload(west, missing)
+    + to_unload(east, missing)
+    + to_unload(south, missing)
+    + to_unload(north, missing)
+
+  // It's quicker to replace stale strips than to fill in around them.
+  if not parts.is_empty() and missing.all(gap => gap.is_newly_stale()) { [cells] } else { parts }
+}
+
+spec fn is_in_strip(strips: [Area], cell: Point) -> Bool {
+  any strip in strips { strip.has(cell) }
 }
 
 // Makes a strip a stale gap of its own.
