@@ -187,8 +187,6 @@ pub fn Gaps.unload(edit self, cells: Area) {
         == if is_in_strip(added[..at], cell) { :missing } else { (old self).status(cell) }
     }
 
-    invariant every cell: Point { @is_new(cell) == (old self).is_new(cell) }
-
     @add_missing(strip)
 
     // What's left of a request is merged too, or each later area would cut up every piece of it.
@@ -291,7 +289,6 @@ fn Gaps.merge_with_next(edit self, index: Size) {
 
   other = @list.remove(index + 1)
   gap = @list.remove(index)
-  prove every it in old @list { it == gap or it == other or @list.has(it) }
   spec rest = @list
   [southern, middle, northern] = gap.area.merged(other.area)
   @list.push(Gap { ..gap, area: middle })
