@@ -213,10 +213,10 @@ fn to_unload(cells: Area, gaps: [Gap]) -> List<Area> {
 
   if cells.is_empty() { return [] }
   missing = gaps.filter(gap => gap.area.overlaps(cells) and gap.is_missing())
-
-  // Cutting near the middle shares out the other gaps, which keeps the recursion shallow.
   hole = missing.min_by(gap => gap.area.distance_from_middle(cells)) else return [cells]
   [west, east, south, north] = cells.without(hole.area)
+
+  // allow(deep-input): cutting near the middle shares out the other gaps, so this stays shallow.
   parts = to_unload(west, missing)
     + to_unload(east, missing)
     + to_unload(south, missing)
