@@ -58,13 +58,6 @@ internal fn Area.touches(self, other: Area) -> Bool {
   @west <= other.east and other.west <= @east and @south <= other.north and other.south <= @north
 }
 
-// Returns the square of the distance from the middle of `outer` to this area.
-internal fn Area.distance_from_middle(self, outer: Area) -> Int {
-  (x, y) = ((outer.west + outer.east) / 2, (outer.south + outer.north) / 2)
-  (across, up) = (x.clamp(@west, @east) - x, y.clamp(@south, @north) - y)
-  across * across + up * up
-}
-
 // Returns the cells of a level that cover this area of level 0.
 pub fn Area.at_level(self, level: Level) -> Area {
   require not @is_empty()

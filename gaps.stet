@@ -1,4 +1,5 @@
 // Keeps track of the cells of one window that aren't loaded, and of who was asked for them.
+import random
 import ./area { Area, Level, Point }
 import ./course { Course }
 
@@ -213,10 +214,12 @@ fn to_unload(cells: Area, gaps: [Gap]) -> List<Area> {
 
   if cells.is_empty() { return [] }
   missing = gaps.filter(gap => gap.area.overlaps(cells) and gap.is_missing())
-  hole = missing.min_by(gap => gap.area.distance_from_middle(cells)) else return [cells]
+  if missing.is_empty() { return [cells] }
+  var rng = random.new(missing.size)
+  hole = missing[rng.below(missing.size)]
   [west, east, south, north] = cells.without(hole.area)
 
-  // allow(deep-input): cutting near the middle shares out the other gaps, so this stays shallow.
+  // allow(deep-input): as in quicksort, a random cut keeps this shallow however the gaps lie.
   parts = to_unload(west, missing)
     + to_unload(east, missing)
     + to_unload(south, missing)
