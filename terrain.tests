@@ -1,6 +1,15 @@
+// The helpers that the tests of several subjects share.
 import random
 
-const mine = Area { west: -1000, south: -1000, east: 1000, north: 1000 }
+const far = area.max_coordinate
+const everywhere = box(-far, -far, far, far)
+const mine = box(-1000, -1000, 1000, 1000)
+const pit = box(-100, -100, 100, 100)
+
+type Hop = Int where -9 <= it <= 9
+
+data DiskFull {}
+data Unreadable {}
 
 fn at(x: Coordinate, y: Coordinate) -> Point { Point { x, y } }
 
@@ -8,8 +17,9 @@ fn box(west: Coordinate, south: Coordinate, east: Coordinate, north: Coordinate)
   Area { west, south, east, north }
 }
 
-// No two cells of the mine have the same height, so one from the wrong place can't pass.
-fn ground(level: Level, x: Int, y: Int) -> i32 { i32((y * 2000 + x) * 32 + level) }
+fn corrected(level: Level, x: Coordinate, y: Coordinate, height: i32) -> Correction {
+  Correction { cell: at(x, y), height, level }
+}
 
 fn cells_of(area: Area) -> List<Point> {
   List.filled_by(
@@ -18,25 +28,73 @@ fn cells_of(area: Area) -> List<Point> {
   )
 }
 
-fn heights_for(request: Request) -> List<i32> {
-  var heights = List<i32>()
-  for y in request.area.south..request.area.north {
-    for x in request.area.west..request.area.east { heights.push(ground(request.level, x, y)) }
-  }
-
-  heights
+fn strips(requests: [Request]) -> List<(Int, Area)> {
+  requests.map(request => (Int(request.level), request.area))
 }
 
+// What the office's map holds.
+type Surface = uneven | flat(i32)
+
+// No two cells of the mine have the same height, so one from the wrong place can't pass.
+fn unique_height(level: Level, x: Int, y: Int) -> i32 { i32((y * 2000 + x) * 32 + level) }
+
+fn heights_for(request: Request, surface: Surface = :uneven) -> List<i32> {
+  match surface {
+    :uneven => cells_of(request.area).map(cell => unique_height(request.level, cell.x, cell.y))
+    :flat(height) => List.filled(request.area.cell_count(), height)
+  }
+}
+
+// Its windows are centred on the vehicle, and have nothing loaded.
+fn new_terrain(
+  map: Area = mine,
+  start: Point = at(0, 0),
+  side: Side = 8,
+  levels: LevelCount = 3,
+  rule: Rule? = none,
+) -> Terrain {
+  Terrain(map, start, side, levels, lead: 0, slack: 0, rule: rule)
+}
+
+fn Terrain.loaded(take self, surface: Surface = :uneven) -> Terrain {
+  @answer_all(surface)
+  self
+}
+
+fn one_level(side: Side) -> Terrain { new_terrain(side: side, levels: 1).loaded() }
+
+fn flat_terrain(rule: Rule? = none, map: Area = pit, start: Point = at(0, 0)) -> Terrain {
+  new_terrain(map, start, rule: rule).loaded(:flat(1000))
+}
+
+// Takes all of the requests.
 fn Terrain.requests(edit self) -> List<Request> {
   var requests = List<Request>()
   while @next_request() is some(request) { requests.push(request) }
   requests
 }
 
-fn Terrain.answer(edit self, request: Request) { @load(request, heights_for(request)) }
+fn Terrain.answer(edit self, requests: [Request], surface: Surface = :uneven) {
+  for request in requests { @load(request, heights_for(request, surface)) }
+}
 
-fn Terrain.answer_all(edit self) {
-  for request in @requests() { @answer(request) }
+fn Terrain.answer_all(edit self, surface: Surface = :uneven) {
+  @load_missing((request, edit heights) => heights.append(heights_for(request, surface)))
+}
+
+// Takes all of the requests, gives up those that have an unreadable cell, and answers the rest.
+fn Terrain.answer_all_but(edit self, unreadable: [Point]) {
+  for request in @requests() {
+    if unreadable.any(cell => request.area.has(cell)) {
+      @retry(request)
+    } else {
+      @answer([request])
+    }
+  }
+}
+
+fn Terrain.give_up_all(edit self) {
+  for request in @requests() { @retry(request) }
 }
 
 // Moves, and returns what was handed back for saving.
@@ -46,66 +104,69 @@ fn Terrain.drive(edit self, x: Coordinate, y: Coordinate) -> ignorable List<Corr
   saved
 }
 
+fn Terrain.hop(edit self, east: Int, north: Int) {
+  @drive(@position().x + east, @position().y + north)
+}
+
+// Says that an area has new heights, and returns what was handed back for saving.
+fn Terrain.blast(edit self, ground: Area) -> ignorable List<Correction> {
+  var saved = List<Correction>()
+  @mark_stale(ground, corrections => saved.extend(corrections))
+  saved
+}
+
 fn Terrain.flushed(edit self) -> List<Correction> {
   var saved = List<Correction>()
   @flush(corrections => saved.extend(corrections))
   saved
 }
 
-// Three windows of 8 by 8 cells, centred on the vehicle at 0, 0.
-fn empty_terrain(map: Area = mine) -> Terrain { Terrain(map, at(0, 0), 8, 3, lead: 0, slack: 0) }
-
-fn loaded_terrain(map: Area = mine) -> Terrain {
-  var terrain = empty_terrain(map)
-  terrain.answer_all()
-  terrain
-}
-
-fn strips(requests: [Request]) -> List<(Int, Area)> {
-  requests.map(request => (Int(request.level), request.area))
+// x and y count the level's own cells.
+fn Terrain.cell(self, level: Level, x: Coordinate, y: Coordinate) -> i32? {
+  @rings[level].get(at(x, y))
 }
 
 test "at the start, each whole window is requested, coarsest first" {
-  var terrain = empty_terrain()
+  var terrain = new_terrain()
   expect terrain.height_at(at(0, 0)) is none and not terrain.is_loaded()
   whole = box(-4, -4, 4, 4)
   expect strips(terrain.requests()) == [(2, whole), (1, whole), (0, whole)]
 }
 
 test "heights get coarser away from the vehicle" {
-  terrain = loaded_terrain()
+  terrain = new_terrain().loaded()
   expect terrain.is_loaded()
-  expect terrain.height_at(at(3, -4)) == Sample { height: ground(0, 3, -4), level: 0 }
-  expect terrain.height_at(at(4, -5)) == Sample { height: ground(1, 2, -3), level: 1 }
-  expect terrain.height_at(at(-16, 15)) == Sample { height: ground(2, -4, 3), level: 2 }
+  expect terrain.height_at(at(3, -4)) == Sample { height: unique_height(0, 3, -4), level: 0 }
+  expect terrain.height_at(at(4, -5)) == Sample { height: unique_height(1, 2, -3), level: 1 }
+  expect terrain.height_at(at(-16, 15)) == Sample { height: unique_height(2, -4, 3), level: 2 }
   expect terrain.height_at(at(16, 0)) is none
 }
 
 test "a step requests one strip, and a coarser level stands in until it arrives" {
-  var terrain = loaded_terrain()
+  var terrain = new_terrain().loaded()
   terrain.drive(1, 0)
   requests = terrain.requests()
   expect strips(requests) == [(0, box(4, -4, 5, 4))]
-  expect terrain.height_at(at(4, 0)) == Sample { height: ground(1, 2, 0), level: 1 }
-  terrain.answer(requests[0])
-  expect terrain.height_at(at(4, 0)) == Sample { height: ground(0, 4, 0), level: 0 }
+  expect terrain.height_at(at(4, 0)) == Sample { height: unique_height(1, 2, 0), level: 1 }
+  terrain.answer([requests[0]])
+  expect terrain.height_at(at(4, 0)) == Sample { height: unique_height(0, 4, 0), level: 0 }
 }
 
 test "a late answer doesn't land in slots that other cells now have" {
-  var terrain = empty_terrain()
+  var terrain = new_terrain()
   late = terrain.requests()
   terrain.drive(3, 0)
   terrain.answer_all()
-  for request in late { terrain.answer(request) }
+  terrain.answer(late)
   for x in -1..7 {
-    expect terrain.height_at(at(x, 0))?.height == ground(0, x, 0)
+    expect terrain.height_at(at(x, 0))?.height == unique_height(0, x, 0)
   }
 
   expect terrain.is_loaded()
 }
 
 test "a request that's given up is made again, for what's still in the window" {
-  var terrain = empty_terrain()
+  var terrain = new_terrain()
   finest = terrain.requests()[2]
   terrain.drive(1, 0)
   _ = terrain.requests()
@@ -114,147 +175,114 @@ test "a request that's given up is made again, for what's still in the window" {
 }
 
 test "an answer of the wrong size is refused, and the right one is still accepted" {
-  var terrain = empty_terrain()
+  var terrain = new_terrain()
   request = try terrain.next_request()
   expect terrain.load(request, [1, 2, 3]) fails :wrong_size(64, 3)
   expect terrain.height_at(at(0, 0)) is none
-  terrain.answer(request)
+  terrain.answer([request])
   expect terrain.height_at(at(0, 0))?.level == 2
 }
 
 test "another terrain's request for another place is ignored" {
-  var terrain = empty_terrain(), other = empty_terrain()
+  var terrain = new_terrain(), other = new_terrain()
   other.drive(100, 0)
   _ = terrain.requests()
-  for request in other.requests() { terrain.answer(request) }
+  terrain.answer(other.requests())
   expect terrain.height_at(at(0, 0)) is none
 }
 
 test "nothing off the map is requested or returned" {
-  var terrain = empty_terrain(box(-1, 0, 5, 3))
+  var terrain = new_terrain(box(-1, 0, 5, 3))
   requests = terrain.requests()
   expect strips(requests) == [(2, box(-1, 0, 2, 1)), (1, box(-1, 0, 3, 2)), (0, box(-1, 0, 4, 3))]
-  for request in requests { terrain.answer(request) }
+  terrain.answer(requests)
   expect terrain.height_at(at(4, 0))?.level == 1 and terrain.height_at(at(5, 0)) is none
   terrain.drive(500, 500)
   expect terrain.next_request() is none
 }
 
-test "a map with no cells is refused" { expect empty_terrain(box(5, 0, 5, 9)) fails :empty_map }
+test "a map with no cells is refused" { expect new_terrain(box(5, 0, 5, 9)) fails :empty_map }
 
 test "a corrected cell is handed back once, with its last height, on the step that it leaves" {
-  var terrain = loaded_terrain()
+  var terrain = new_terrain().loaded()
   terrain.correct(at(-3, 2), 70)
   terrain.correct(at(-3, 2), 77)
   expect terrain.height_at(at(-3, 2))?.height == 77 and terrain.unsaved() == 1
   expect terrain.drive(1, 0).is_empty()
-  expect terrain.drive(2, 0) == [Correction { cell: at(-3, 2), height: 77, level: 0 }]
+  expect terrain.drive(2, 0) == [corrected(0, -3, 2, 77)]
   terrain.answer_all()
   expect terrain.unsaved() == 0 and terrain.drive(500, 0).is_empty()
 }
 
 test "a jump hands back the corrections of every level" {
-  var terrain = loaded_terrain()
+  var terrain = new_terrain().loaded()
   terrain.correct(at(3, 3), 1)
   terrain.correct(at(-9, 9), 2, level: 2)
-  expect terrain.drive(-700, 900) == [
-    Correction { cell: at(3, 3), height: 1, level: 0 },
-    Correction { cell: at(-3, 2), height: 2, level: 2 },
-  ]
+  expect terrain.drive(-700, 900) == [corrected(0, 3, 3, 1), corrected(2, -3, 2, 2)]
 }
 
 test "a move and a flush each hand back the corrections of all 32 levels" {
-  var terrain = Terrain(mine, at(0, 0), 2, 32)
-  terrain.answer_all()
+  var terrain = new_terrain(side: 2, levels: 32).loaded()
   for level in 0..32 { terrain.correct(at(0, 0), i32(level), level) }
-  saved = if each(true, false) { terrain.drive(area.max_coordinate, 0) } else { terrain.flushed() }
-  expect saved == List.filled_by(32, i => Correction { cell: at(0, 0), height: i32(i), level: i })
+  saved = if each(true, false) { terrain.drive(far, 0) } else { terrain.flushed() }
+  expect saved == List.filled_by(32, i => corrected(i, 0, 0, i32(i)))
   expect terrain.unsaved() == 0
 }
 
 test "a correction is handed back even if the cell already had that height" {
-  var terrain = loaded_terrain()
-  height = ground(0, 1, 2)
+  var terrain = new_terrain().loaded()
+  height = unique_height(0, 1, 2)
   terrain.correct(at(1, 2), height)
   expect terrain.unsaved() == 1
-  expect terrain.drive(50, 0) == [Correction { cell: at(1, 2), height, level: 0 }]
+  expect terrain.drive(50, 0) == [corrected(0, 1, 2, height)]
 }
 
-data DiskFull {}
-
 test "save isn't called when there's nothing to hand back" {
-  var terrain = loaded_terrain()
+  var terrain = new_terrain().loaded()
   expect terrain.flush(_ => fail DiskFull {}) succeeds
   terrain.correct(at(0, 0), 5)
   expect terrain.move_to(at(1, 0), _ => fail DiskFull {}) succeeds
 }
 
 test "if saving fails, nothing moves and the correction is handed back again" {
-  var terrain = loaded_terrain()
+  var terrain = new_terrain().loaded()
   terrain.correct(at(0, 0), 5)
   expect terrain.move_to(at(50, 0), _ => fail DiskFull {}) fails DiskFull {}
   expect terrain.flush(_ => fail DiskFull {}) fails DiskFull {}
   expect terrain.height_at(at(0, 0))?.height == 5 and terrain.is_loaded()
-  expect terrain.drive(50, 0) == [Correction { cell: at(0, 0), height: 5, level: 0 }]
+  expect terrain.drive(50, 0) == [corrected(0, 0, 0, 5)]
 }
 
 test "a flush saves corrections that haven't left, and keeps their heights" {
-  var terrain = loaded_terrain(), saved = List<Correction>()
+  var terrain = new_terrain().loaded()
   terrain.correct(at(1, 1), 5)
-  terrain.flush(corrections => saved.extend(corrections))
-  expect saved == [Correction { cell: at(1, 1), height: 5, level: 0 }]
+  expect terrain.flushed() == [corrected(0, 1, 1, 5)]
   expect terrain.height_at(at(1, 1))?.height == 5 and terrain.unsaved() == 0
   expect terrain.drive(50, 0).is_empty()
 }
 
 test "a cell that isn't loaded can't be corrected" {
-  var terrain = loaded_terrain()
+  var terrain = new_terrain().loaded()
   terrain.drive(1, 0)
   expect terrain.correct(each(at(4, 0), at(-4, 0), at(5000, 0)), 5) fails :not_loaded
   expect terrain.unsaved() == 0
 }
 
 test "an answer that was read before a correction was saved can't bring the old height back" {
-  var terrain = empty_terrain()
+  var terrain = new_terrain()
   early = terrain.requests()[2]
   terrain.drive(50, 0)
   terrain.drive(0, 0)
   terrain.answer_all()
   terrain.correct(at(0, 0), 5)
-  terrain.answer(early)
+  terrain.answer([early])
   expect terrain.height_at(at(0, 0))?.height == 5
 
   terrain.drive(50, 0)
   terrain.drive(0, 0)
   _ = terrain.requests()
-  terrain.answer(early)
+  terrain.answer([early])
   expect terrain.height_at(at(0, 0)) is none
-}
-
-const pit = Area { west: -100, south: -100, east: 100, north: 100 }
-
-fn Terrain.load_flat(edit self, height: i32 = 1000) {
-  @load_missing((request, edit heights) => heights.grow_by(request.area.cell_count(), height))
-}
-
-fn flat_terrain(
-  rule: Rule? = none,
-  map: Area = pit,
-  start: Point = at(0, 0),
-  height: i32 = 1000,
-) -> Terrain {
-  var terrain = Terrain(map, start, 8, 3, lead: 0, slack: 0, rule: rule)
-  terrain.load_flat(height)
-  terrain
-}
-
-// x and y count the level's own cells.
-fn Terrain.cell(self, level: Level, x: Coordinate, y: Coordinate) -> i32? {
-  @rings[level].get(at(x, y))
-}
-
-fn corrected(level: Level, x: Coordinate, y: Coordinate, height: i32) -> Correction {
-  Correction { cell: at(x, y), height, level }
 }
 
 test "an area's heights go a row at a time, even where the array wraps" {
@@ -336,7 +364,7 @@ test "the lowest and the highest come from the cells as they now stand" {
 }
 
 test "cells that are off the map are left out of a mean" {
-  var terrain = flat_terrain(:mean, box(0, 0, 5, 5), at(2, 2), -10)
+  var terrain = new_terrain(box(0, 0, 5, 5), at(2, 2), rule: :mean).loaded(:flat(-10))
   terrain.correct(at(4, 0), -15)
   expect terrain.cell(1, 2, 0) == -12 and terrain.cell(2, 1, 0) == -11
   terrain.correct(at(4, 4), 7)
@@ -345,7 +373,7 @@ test "cells that are off the map are left out of a mean" {
 }
 
 test "a mean works for the lowest and highest heights that can be stored" {
-  var terrain = flat_terrain(:mean, height: 2_147_483_647)
+  var terrain = new_terrain(pit, rule: :mean).loaded(:flat(2_147_483_647))
   terrain.correct(at(0, 0), -2_147_483_648)
   expect terrain.cell(1, 0, 0) == 1_073_741_823 and terrain.cell(2, 0, 0) == 1_879_048_191
 }
@@ -361,7 +389,7 @@ test "with a rule, a cell at a window's edge is out of reach, and a coarser one 
 }
 
 test "a coarser window's edge puts a cell out of reach too, even while a finer strip is missing" {
-  var terrain = Terrain(pit, at(1, 1), 2, 3, rule: :mean)
+  var terrain = new_terrain(pit, at(1, 1), side: 2, rule: :mean)
   expect terrain.window(0) == box(0, 0, 2, 2) and terrain.window(1) == box(-1, -1, 1, 1)
   expect terrain.correct(at(1, 1), 5) fails :out_of_reach
 }
@@ -372,19 +400,16 @@ test "the cell under the vehicle is in reach if lead and slack leave one cell to
   (side, lead, slack) = each((3, 0, 0), (4, 0, 0), (5, 1, 0), (8, 0, 2), (16, 4, 2))
   var terrain = Terrain(mine, at(0, 0), side, 5, lead, slack, :mean)
   for (east, north) in hops {
-    terrain.drive(terrain.position().x + east, terrain.position().y + north)
-    terrain.load_flat()
+    terrain.hop(east, north)
+    terrain.answer_all(:flat(1000))
     expect terrain.correct(terrain.position(), 7) succeeds
   }
 }
 
 test "a correction waits for the coarsest level, and a second answer doesn't undo it" {
-  var terrain = Terrain(pit, at(0, 0), 8, 3, lead: 0, slack: 0, rule: :mean)
+  var terrain = new_terrain(pit, rule: :mean)
   requests = terrain.requests()
-  flat = List.filled(64, i32(1000))
-  for request in requests {
-    if request.level != 2 { terrain.load(request, flat) }
-  }
+  terrain.answer(requests.filter(request => request.level != 2), :flat(1000))
 
   waiting = terrain
   expect terrain.correct_area(box(0, 0, 1, 1), [2000, 2000]) fails :wrong_area_size(1, 2)
@@ -392,11 +417,11 @@ test "a correction waits for the coarsest level, and a second answer doesn't und
   expect terrain == waiting and terrain.unsaved() == 0
 
   coarsest = try requests.first_where(request => request.level == 2)
-  terrain.load(coarsest, flat)
+  terrain.answer([coarsest], :flat(1000))
   terrain.correct_area(box(0, 0, 1, 1), [2000])
   expect terrain.cell(1, 0, 0) == 1250 and terrain.cell(2, 0, 0) == 1063
   accepted = terrain
-  terrain.load(coarsest, flat)
+  terrain.answer([coarsest], :flat(1000))
   expect terrain == accepted
 }
 
@@ -404,39 +429,24 @@ test "a correction waits for a cell that it only reads" {
   var terrain = flat_terrain(:mean, start: at(1, 0))
   terrain.drive(2, 0)
   expect terrain.cell(0, 4, 0) == 1000 and terrain.correct(at(4, 0), 2000) fails :not_arrived
-  terrain.load_flat()
+  terrain.answer_all(:flat(1000))
   expect terrain.correct(at(4, 0), 2000) succeeds
 }
 
 test "the largest area and the furthest point are refused without overflowing" {
-  far = area.max_coordinate
-  var terrain = flat_terrain(:mean, box(-far, -far, far, far))
+  var terrain = flat_terrain(:mean, everywhere)
   expect terrain.correct_area(terrain.map, [1]) fails :out_of_reach
   expect terrain.correct_area(box(0, 0, 0, 5), []) fails :empty_area
   expect terrain.correct(each(at(far, 0), at(0, far)), 1) fails :off_map
 }
 
 test "a correction reaches all 32 levels at the corners of the largest map" {
-  far = area.max_coordinate
   corner = at(each(-far, far - 1), each(-far, far - 1))
-  var terrain = Terrain(box(-far, -far, far, far), corner, 8, 32, rule: :lowest)
-  terrain.load_flat()
+  var terrain = Terrain(everywhere, corner, 8, 32, rule: :lowest)
+  terrain.answer_all(:flat(1000))
   terrain.correct(corner, 7)
   expect terrain.flushed()
     == List.filled_by(32, level => Correction { cell: corner.at_level(level), height: 7, level })
-}
-
-// Says that an area has new heights, and returns what was handed back for saving.
-fn Terrain.blast(edit self, ground: Area) -> ignorable List<Correction> {
-  var saved = List<Correction>()
-  @mark_stale(ground, corrections => saved.extend(corrections))
-  saved
-}
-
-fn Terrain.answer_flat(edit self, requests: [Request], height: i32) {
-  for request in requests {
-    @load(request, List.filled(request.area.cell_count(), height))
-  }
 }
 
 test "a stale area has no heights until the cells that cover it are read again" {
@@ -446,7 +456,7 @@ test "a stale area has no heights until the cells that cover it are read again" 
   expect terrain.height_at(at(0, 0)) == Sample { height: 1000, level: 0 }
   requests = terrain.requests()
   expect strips(requests) == [(2, box(0, 0, 1, 1)), (1, box(0, 0, 2, 1)), (0, box(1, 1, 3, 2))]
-  terrain.answer_flat(requests, 900)
+  terrain.answer(requests, :flat(900))
   expect terrain.height_at(at(1, 1)) == Sample { height: 900, level: 0 }
   expect terrain.height_at(at(0, 0)) == Sample { height: 1000, level: 0 }
 }
@@ -458,7 +468,7 @@ test "a distant stale area is only read on the level that reaches it" {
   expect strips(requests) == [(2, box(2, 0, 3, 1))]
   expect terrain.height_at(at(8, 3)) is none
   expect terrain.height_at(at(12, 0)) == Sample { height: 1000, level: 2 }
-  terrain.answer_flat(requests, 900)
+  terrain.answer(requests, :flat(900))
   expect terrain.height_at(at(8, 3)) == Sample { height: 900, level: 2 }
   expect terrain.height_at(at(12, 0)) == Sample { height: 1000, level: 2 }
 }
@@ -471,13 +481,13 @@ test "an area that's marked twice is requested once, and any level that arrives 
   requests = terrain.requests()
   expect strips(requests) == [(2, cell), (1, cell), (0, cell)]
   expect terrain.patch(box(-2, -2, 0, 0)) is none
-  terrain.answer_flat([requests[1]], 900)
+  terrain.answer([requests[1]], :flat(900))
   expect terrain.height_at(at(-1, -1)) == Sample { height: 900, level: 1 }
   expect terrain.patch(box(-2, -2, 0, 0))?.level == 1
 }
 
 test "marking an area again changes nothing, even after another that overlaps it" {
-  var terrain = if each(true, false) { loaded_terrain() } else { empty_terrain() }
+  var terrain = if each(true, false) { new_terrain().loaded() } else { new_terrain() }
   _ = terrain.requests()
   terrain.blast(box(-3, -1, 3, 1))
   terrain.blast(box(-1, -3, 1, 3))
@@ -532,20 +542,18 @@ test "however areas are marked, each stale cell is requested once, with the rest
 }
 
 test "stale areas aren't cut up by reads that fail between them" (seed: u64) {
-  var terrain = Terrain(mine, at(0, 0), 40, 1)
-  terrain.answer_all()
+  var terrain = one_level(40)
   benches = random_benches(seed)
   for bench in benches {
     terrain.blast(bench)
-    for request in terrain.requests() { terrain.retry(request) }
+    terrain.give_up_all()
   }
 
   expect_whole_rows(terrain.requests(), 0, terrain.cells_under(benches, 0))
 }
 
 test "a request that stale areas have cut up is whole again if it's given up" (seed: u64) {
-  var terrain = Terrain(mine, at(0, 0), 40, 1)
-  terrain.answer_all()
+  var terrain = one_level(40)
   terrain.blast(box(-18, -18, 18, 18))
   request = try terrain.next_request()
   for bench in random_benches(seed) { terrain.blast(bench) }
@@ -554,19 +562,16 @@ test "a request that stale areas have cut up is whole again if it's given up" (s
 }
 
 test "a stale place that can't be read doesn't hold up a later area that touches it" {
-  var terrain = Terrain(mine, at(0, 0), 8, 1)
-  terrain.answer_all()
+  var terrain = one_level(8)
   terrain.blast(box(0, 0, 1, 2))
-  terrain.answer_all_but(at(0, 0))
+  terrain.answer_all_but([at(0, 0)])
   terrain.blast(box(each(0, 1), 0, 3, 2))
   terrain.retry(try terrain.next_request())
-  terrain.answer_all_but(at(0, 0))
+  terrain.answer_all_but([at(0, 0)])
   expect terrain.patch(box(1, 0, 3, 2)) is not none
 }
 
 test "the largest stale area has each whole window read once" {
-  far = area.max_coordinate
-  everywhere = box(-far, -far, far, far)
   var terrain = flat_terrain(map: each(pit, everywhere))
   terrain.blast(everywhere)
   for cell in 0..40 * 40 {
@@ -596,16 +601,16 @@ test "the part of a stale area that's off the map is ignored, even under a coars
 }
 
 test "an answer to an earlier request fills all but the stale cells" {
-  var terrain = empty_terrain(pit)
+  var terrain = new_terrain(pit)
   early = terrain.requests()
   terrain.blast(box(1, 1, 2, 2))
-  terrain.answer_flat(early, 1000)
+  terrain.answer(early, :flat(1000))
   expect terrain.height_at(at(1, 1)) is none
   expect terrain.height_at(at(0, 0)) == Sample { height: 1000, level: 0 }
-  terrain.load_flat(900)
+  terrain.answer_all(:flat(900))
   expect terrain.height_at(at(1, 1)) == Sample { height: 900, level: 0 }
   loaded = terrain
-  terrain.answer_flat(early, 1000)
+  terrain.answer(early, :flat(1000))
   expect terrain == loaded
 }
 
@@ -615,9 +620,9 @@ test "after a second blast, the first one's answers don't fill the same strips" 
   first = terrain.requests()
   terrain.blast(box(1, 1, 2, 2))
   second = terrain.requests()
-  terrain.answer_flat(first, 900)
+  terrain.answer(first, :flat(900))
   expect strips(first) == strips(second) and terrain.height_at(at(1, 1)) is none
-  terrain.answer_flat(second, 800)
+  terrain.answer(second, :flat(800))
   expect terrain.height_at(at(1, 1)) == Sample { height: 800, level: 0 }
 }
 
@@ -636,7 +641,7 @@ test "a stale cell's correction is handed back once, and the others stay unsaved
   terrain.correct(at(3, 3), 7, level: 2)
   expect terrain.blast(box(1, 1, 2, 2)) == [corrected(0, 1, 1, 5), corrected(2, 0, 0, 7)]
   expect terrain.height_at(at(1, 1)) is none and terrain.blast(box(1, 1, 2, 2)).is_empty()
-  terrain.load_flat(900)
+  terrain.answer_all(:flat(900))
   expect terrain.height_at(at(1, 1))?.height == 900
   expect terrain.flushed() == [corrected(0, 0, 1, 6)]
 }
@@ -670,7 +675,7 @@ test "with a rule, one call for a whole blast hands back all that the office nee
   var terrain = flat_terrain(:mean)
   terrain.correct(at(2, 1), 1400)
   expect terrain.drive(8, 0) == [corrected(0, 2, 1, 1400)]
-  terrain.load_flat()
+  terrain.answer_all(:flat(1000))
   expect terrain.blast(box(0, 0, 4, 1)) == [corrected(1, 1, 0, 1100), corrected(2, 0, 0, 1025)]
   expect terrain.unsaved() == 0
 
@@ -686,14 +691,14 @@ test "with a rule, a correction beside a stale area waits for the new heights" {
   var terrain = flat_terrain(:mean)
   terrain.blast(box(0, 0, 1, 1))
   expect terrain.correct(at(3, 3), 2000) fails :not_arrived
-  terrain.load_flat(900)
+  terrain.answer_all(:flat(900))
   expect terrain.correct(at(3, 3), 2000) succeeds
 }
 
 fn view_areas(patch: Patch) -> List<Area> { patch.views().map(view => view.area) }
 
 test "an area comes in one, two or four views, as the array wraps" {
-  terrain = loaded_terrain()
+  terrain = new_terrain().loaded()
   expect view_areas(try terrain.patch(box(0, 1, 4, 3))) == [box(0, 1, 4, 3)]
   expect view_areas(try terrain.patch(box(1, -2, 3, 2))) == [box(1, -2, 3, 0), box(1, 0, 3, 2)]
 
@@ -701,11 +706,12 @@ test "an area comes in one, two or four views, as the array wraps" {
   expect view_areas(patch)
     == [box(-1, -2, 0, 0), box(0, -2, 3, 0), box(-1, 0, 0, 1), box(0, 0, 3, 1)]
 
-  expect patch.views()[1].row(-1) == [ground(0, 0, -1), ground(0, 1, -1), ground(0, 2, -1)]
+  expect patch.views()[1].row(-1)
+    == [unique_height(0, 0, -1), unique_height(0, 1, -1), unique_height(0, 2, -1)]
 }
 
 test "an area with one missing strip comes from a coarser level" {
-  var terrain = loaded_terrain()
+  var terrain = new_terrain().loaded()
   terrain.drive(1, 0)
   expect terrain.patch(box(1, 0, 4, 2))?.level == 0
   patch = try terrain.patch(box(1, 0, 5, 2))
@@ -714,8 +720,8 @@ test "an area with one missing strip comes from a coarser level" {
 }
 
 test "an area that's empty, too large or partly off the map has no views" {
-  expect loaded_terrain().patch(each(box(1, 1, 1, 3), box(0, 0, 17, 1))) is none
-  expect loaded_terrain(box(0, 0, 3, 3)).patch(box(0, 0, 4, 3)) is none
+  expect new_terrain().loaded().patch(each(box(1, 1, 1, 3), box(0, 0, 17, 1))) is none
+  expect new_terrain(box(0, 0, 3, 3)).loaded().patch(box(0, 0, 4, 3)) is none
 }
 
 test "by default, the window reaches further ahead than behind" {
@@ -806,7 +812,7 @@ test "settings that could leave the vehicle outside its window are refused" {
 }
 
 test "the strip in the direction of travel is requested before the one at the side" {
-  var eastward = loaded_terrain(), southward = loaded_terrain()
+  var eastward = new_terrain().loaded(), southward = new_terrain().loaded()
   eastward.drive(2, 1)
   expect strips(eastward.requests())
     == [(0, box(4, -3, 6, 4)), (1, box(4, -4, 5, 4)), (0, box(-2, 4, 6, 5))]
@@ -821,8 +827,7 @@ test "the strip in the direction of travel is requested before the one at the si
 }
 
 test "after the vehicle turns back, a nearer strip behind it waits for those ahead" {
-  var terrain = Terrain(mine, at(0, 0), 8, 1, lead: 0, slack: 0)
-  terrain.answer_all()
+  var terrain = one_level(8)
   terrain.drive(3, 0)
   terrain.drive(3, 1)
   terrain.drive(2, 1)
@@ -832,18 +837,18 @@ test "after the vehicle turns back, a nearer strip behind it waits for those ahe
 }
 
 test "the ground under the vehicle is requested first, even in a corner of the new ground" {
-  var terrain = loaded_terrain()
+  var terrain = new_terrain().loaded()
   (x, y) = (each(-6, 5), each(-6, 5))
   terrain.drive(x, y)
   first = try terrain.next_request()
   expect first.level == 0 and first.area.has(at(x, y))
-  terrain.answer(first)
+  terrain.answer([first])
   terrain.answer_all()
   expect terrain.is_loaded()
 }
 
 test "a strip under the vehicle that's given up is requested again before new ones" {
-  var terrain = empty_terrain()
+  var terrain = new_terrain()
   finest = terrain.requests()[2]
   terrain.drive(1, 0)
   terrain.retry(finest)
@@ -851,7 +856,7 @@ test "a strip under the vehicle that's given up is requested again before new on
 }
 
 test "a strip behind the vehicle that's given up waits for new ones ahead" {
-  var terrain = loaded_terrain()
+  var terrain = new_terrain().loaded()
   terrain.drive(1, 0)
   eastern = terrain.requests()[0]
   terrain.drive(1, 1)
@@ -859,10 +864,8 @@ test "a strip behind the vehicle that's given up waits for new ones ahead" {
   expect strips(terrain.requests()) == [(0, box(-3, 4, 5, 5)), (0, box(4, -3, 5, 4))]
 }
 
-data Unreadable {}
-
 test "load_missing carries on from a read that failed or was short" {
-  var terrain = empty_terrain()
+  var terrain = new_terrain()
   expect terrain.load_missing((request, edit heights) => {
     if request.level == 1 { fail Unreadable {} }
     heights.append(heights_for(request))
@@ -870,65 +873,49 @@ test "load_missing carries on from a read that failed or was short" {
 
   expect terrain.height_at(at(0, 0))?.level == 2
   expect terrain.load_missing((_, edit heights) => heights.push(1)) fails :wrong_size(64, 1)
-  terrain.load_missing((request, edit heights) => heights.append(heights_for(request)))
-  expect terrain.is_loaded() and terrain.height_at(at(1, 2))?.height == ground(0, 1, 2)
+  terrain.answer_all()
+  expect terrain.is_loaded() and terrain.height_at(at(1, 2))?.height == unique_height(0, 1, 2)
 }
 
 test "many moves with no reads between them add up to two strips" {
-  var terrain = Terrain(mine, at(0, 0), 64, 1, lead: 0, slack: 0)
-  terrain.answer_all()
+  var terrain = one_level(64)
   for step in 1..=20 { terrain.drive(2 * step, step) }
   expect strips(terrain.requests()) == [(0, box(32, -12, 72, 32)), (0, box(8, 32, 72, 52))]
 }
 
 test "strips that are given up all through a drive don't pile up" {
-  var terrain = Terrain(mine, at(0, 0), 64, 1, lead: 0, slack: 0)
-  terrain.answer_all()
+  var terrain = one_level(64)
   for step in 1..=20 {
     terrain.drive(2 * step, step)
-    for request in terrain.requests() { terrain.retry(request) }
+    terrain.give_up_all()
   }
 
   requests = terrain.requests()
   expect requests.size == 2
-  for request in requests { terrain.answer(request) }
+  terrain.answer(requests)
   expect terrain.is_loaded()
 }
 
 test "a place that can never be read doesn't hold up the ground beyond it" {
-  var terrain = Terrain(mine, at(0, 0), 8, 1, lead: 0, slack: 0)
-  terrain.answer_all()
+  var terrain = one_level(8)
   for x in 1..=6 {
     terrain.drive(x, 0)
-    for request in terrain.requests() {
-      is_readable = not request.area.has(at(4, 0)) and not request.area.has(at(5, 0))
-      if is_readable { terrain.answer(request) } else { terrain.retry(request) }
-    }
+    terrain.answer_all_but([at(4, 0), at(5, 0)])
   }
 
   expect strips(terrain.requests()) == [(0, box(4, -4, 6, 4))]
   expect terrain.patch(box(6, -4, 10, 4)) is not none
 }
 
-// Takes all of the requests, gives up those that have a cell, and answers the rest.
-fn Terrain.answer_all_but(edit self, unreadable: Point) {
-  for request in @requests() {
-    if request.area.has(unreadable) { @retry(request) } else { @answer(request) }
-  }
-}
-
 test "a corner that can't be read doesn't hold up the new strip beside it" {
-  var terrain = Terrain(mine, at(0, 0), 8, 1, lead: 0, slack: 0)
-  terrain.answer_all()
+  var terrain = one_level(8)
   terrain.drive(5, 5)
   first = try terrain.next_request()
   expect first.area == box(1, 4, 9, 9)
   terrain.retry(first)
-  terrain.answer_all_but(at(8, 8))
+  terrain.answer_all_but([at(8, 8)])
   expect terrain.patch(box(4, 1, 9, 4)) is not none
 }
-
-type Hop = Int where -9 <= it <= 9
 
 test "however long reads fail, a level has at most four old strips and four new ones" (
   speed: (Hop, Hop),
@@ -939,7 +926,7 @@ test "however long reads fail, a level has at most four old strips and four new 
   var terrain = Terrain(mine, at(0, 0), 40, 3), rng = random.new(seed)
   if was_loaded { terrain.answer_all() }
   for (east, north) in swerves {
-    terrain.drive(terrain.position().x + speed.0 + east, terrain.position().y + speed.1 + north)
+    terrain.hop(speed.0 + east, speed.1 + north)
     var requests = terrain.requests()
     for level in 0..3 {
       expect requests.count(request => request.level == level) <= 8
@@ -955,11 +942,9 @@ test "however long reads fail, a level has at most four old strips and four new 
 
 test "however few requests are taken and given up, none has both new and old ground" (seed: u64) {
   side = each(4, 7, 12)
-  var terrain = Terrain(mine, at(0, 0), side, 1, lead: 0, slack: 0), rng = random.new(seed)
-  var given_up = Set<Point>()
-  terrain.answer_all()
+  var terrain = one_level(side), rng = random.new(seed), given_up = Set<Point>()
   for _ in 0..60 {
-    terrain.drive(terrain.position().x + rng.below(9) - 3, terrain.position().y + rng.below(9) - 4)
+    terrain.hop(rng.below(9) - 3, rng.below(9) - 4)
     given_up.retain(cell => terrain.window(0).has(cell))
     for request in List.filled_by(rng.below(4), _ => terrain.next_request()).filter_map(it => it) {
       cells = cells_of(request.area)
@@ -975,8 +960,7 @@ test "however few requests are taken and given up, none has both new and old gro
 }
 
 test "the most levels work at the furthest corners of the largest map" {
-  far = area.max_coordinate
-  var terrain = Terrain(box(-far, -far, far, far), at(far, far), 8, 32)
+  var terrain = Terrain(everywhere, at(far, far), 8, 32)
   for corner in [at(-far, -far), at(far - 1, -far), at(-far, far - 1), at(far - 1, far - 1)] {
     terrain.drive(corner.x, corner.y)
     terrain.load_missing((request, edit heights) => {
