@@ -978,3 +978,90 @@ test "a wrong size is explained" {
   expect "{Problem.wrong_size(64, 3)}" == "the strip has 64 cells, but got 3 heights"
   expect "{Problem.wrong_area_size(6, 5)}" == "the area has 6 cells, but got 5 heights"
 }
+
+test "load_missing stops at the same unreadable strip each time, and single requests get past it" {
+  var terrain = new_terrain(pit)
+  for _ in 0..2 {
+    var tried = List<Request>()
+    expect terrain.load_missing((request, edit heights) => {
+      tried.push(request)
+      if request.level == 2 { fail Unreadable {} }
+      heights.append(heights_for(request, :flat(1000)))
+    }) fails Unreadable {}
+
+    expect strips(tried) == [(2, box(-4, -4, 4, 4))] and terrain.height_at(at(0, 0)) is none
+  }
+
+  requests = terrain.requests()
+  expect requests.map(request => request.level) == [2, 1, 0]
+  terrain.answer(requests[1..], :flat(1000))
+  terrain.retry(requests[0])
+  expect terrain.height_at(at(0, 0)) == Sample { height: 1000, level: 0 }
+}
+
+test "load_missing leaves a request that's out to the caller who holds it" {
+  var terrain = new_terrain(pit)
+  held = try terrain.next_request()
+  terrain.answer_all(:flat(1000))
+  expect held.level == 2 and not terrain.is_loaded() and terrain.height_at(at(12, 0)) is none
+  terrain.answer([held], :flat(1000))
+  expect terrain.is_loaded() and terrain.height_at(at(12, 0)) == Sample { height: 1000, level: 2 }
+}
+
+test "a vehicle may start off the map, and the coarser windows reach it first" {
+  var terrain = new_terrain(pit, at(500, 500))
+  expect terrain.next_request() is none and terrain.is_loaded()
+  expect terrain.height_at(at(99, 99)) is none
+  terrain.drive(104, 0)
+  requests = terrain.requests()
+  expect strips(requests) == [(2, box(22, -4, 25, 4)), (1, box(48, -4, 50, 4))]
+  terrain.answer(requests, :flat(1000))
+  expect terrain.height_at(at(99, 0)) == Sample { height: 1000, level: 1 }
+  expect terrain.height_at(at(104, 0)) is none
+}
+
+test "with no rule, a coarser cell's correction only shows in that level's views" {
+  var terrain = flat_terrain()
+  terrain.correct(at(2, 0), 900, level: 1)
+  finest = try terrain.patch(box(-1, 0, 3, 2))
+  expect finest.level == 0
+  expect finest.views().flat_map(view => view.row(0) + view.row(1)) == [1000; 8]
+
+  coarser = try terrain.patch_at_level(box(-1, 0, 3, 2), 1)
+  expect view_areas(coarser) == [box(-1, 0, 0, 1), box(0, 0, 2, 1)]
+  expect coarser.views()[0].row(0) == [1000] and coarser.views()[1].row(0) == [1000, 900]
+}
+
+test "in a mean, a cell that's partly on the map counts as much as a whole one" {
+  var terrain = flat_terrain(:mean, box(0, 0, 3, 1))
+  terrain.correct(at(2, 0), 2000)
+  expect terrain.flushed()
+    == [corrected(0, 2, 0, 2000), corrected(1, 1, 0, 2000), corrected(2, 0, 0, 1500)]
+}
+
+test "a correction waits for the last of 32 levels, whose request was given up" {
+  var terrain = new_terrain(pit, levels: 32, rule: :mean)
+  coarsest = try terrain.next_request()
+  terrain.answer_all(:flat(1000))
+  terrain.retry(coarsest)
+  expect coarsest.level == 31 and terrain.correct(at(0, 0), 2000) fails :not_arrived
+  terrain.answer_all(:flat(1000))
+  terrain.correct(at(0, 0), 2000)
+  expect terrain.unsaved() == 32
+}
+
+test "the part of a stale area that's new ground stays in the new strip" {
+  var terrain = one_level(8)
+  terrain.drive(2, 0)
+  terrain.blast(box(2, 0, 6, 1))
+  expect strips(terrain.requests()) == [(0, box(2, 0, 4, 1)), (0, box(4, -4, 6, 4))]
+}
+
+test "a move that trims stale strips doesn't merge what's left of them" {
+  var terrain = one_level(8)
+  terrain.blast(box(0, 0, 2, 1))
+  terrain.blast(box(-4, 1, 2, 2))
+  terrain.drive(4, 0)
+  expect strips(terrain.requests())
+    == [(0, box(4, -4, 8, 4)), (0, box(0, 0, 2, 1)), (0, box(0, 1, 2, 2))]
+}
