@@ -174,21 +174,21 @@ pub fn Gaps.move_to(edit self, window: Area) {
 
 // Makes some cells missing, whether they were loaded or asked for, and merges them with the stale
 // ground that they touch. A second call changes nothing.
-pub fn Gaps.unload(edit self, cells: Area) {
+pub fn Gaps.mark_stale(edit self, cells: Area) {
   claim @window == old @window
   claim every cell: Point {
     @status(cell)
       == if cells.has(cell) and @window.has(cell) { :missing } else { (old self).status(cell) }
   }
 
-  added = to_unload(cells.within(@requested), @list)
+  added = stale_strips(cells.within(@requested), @list)
   for at, strip in added {
     invariant every cell: Point {
       @status(cell)
         == if is_in_strip(added[..at], cell) { :missing } else { (old self).status(cell) }
     }
 
-    @add_missing(strip)
+    @add_stale_gap(strip)
 
     // What's left of a request is merged too, or each later area would cut up every piece of it.
     @merge(gap => gap.area.touches(strip) and (gap.is_newly_stale() or not gap.is_missing()))
@@ -197,7 +197,7 @@ pub fn Gaps.unload(edit self, cells: Area) {
 
 // Returns parts of an area that take in all of its cells that are loaded or asked for. They leave
 // out new ground and strips that were given up, so that a stale area never joins one to the other.
-fn to_unload(cells: Area, gaps: [Gap]) -> List<Area> {
+fn stale_strips(cells: Area, gaps: [Gap]) -> List<Area> {
   claim every strip in result { cells.encloses(strip) and not strip.is_empty() }
   claim every cell: Point {
     not (is_in_strip(result, cell) and is_in_new_gap(gaps, cell))
@@ -220,10 +220,10 @@ fn to_unload(cells: Area, gaps: [Gap]) -> List<Area> {
   [west, east, south, north] = cells.without(hole.area)
 
   // allow(deep-input): as in quicksort, a random cut keeps this shallow however the gaps lie.
-  parts = to_unload(west, missing)
-    + to_unload(east, missing)
-    + to_unload(south, missing)
-    + to_unload(north, missing)
+  parts = stale_strips(west, missing)
+    + stale_strips(east, missing)
+    + stale_strips(south, missing)
+    + stale_strips(north, missing)
 
   // It's quicker to replace stale strips than to fill in around them.
   if not parts.is_empty() and missing.all(gap => gap.is_newly_stale()) { [cells] } else { parts }
@@ -234,7 +234,7 @@ spec fn is_in_strip(strips: [Area], cell: Point) -> Bool {
 }
 
 // Makes a strip a stale gap of its own.
-fn Gaps.add_missing(edit self, strip: Area) {
+fn Gaps.add_stale_gap(edit self, strip: Area) {
   proved require @requested.encloses(strip) and not strip.is_empty()
   proved require every cell: Point { not (strip.has(cell) and @is_new(cell)) }
   claim every cell: Point { @is_new(cell) == (old self).is_new(cell) }
@@ -485,7 +485,7 @@ pub fn Gaps.close(edit self, request: Request) -> Area? {
 }
 
 // Gives up on a request, so that what's left of its strip is offered again.
-pub fn Gaps.reopen(edit self, request: Request) {
+pub fn Gaps.retry(edit self, request: Request) {
   claim every cell: Point { @is_loaded(cell) == (old self).is_loaded(cell) }
   claim every cell: Point {
     spec was = (old self).status(cell)

@@ -160,14 +160,14 @@ pub spec fn Ring.is_moved(self, before: Ring, area: Area) -> Bool {
 
 // Makes those of some cells that are in the window missing. Their corrections have to be saved
 // first.
-pub fn Ring.unload(edit self, cells: Area) {
+pub fn Ring.mark_stale(edit self, cells: Area) {
   claim every cell: Point {
     @state(cell)
       == if cells.has(cell) and @area().has(cell) { :missing } else { (old self).state(cell) }
   }
 
   unmark(edit @corrected, @layout, cells.within(@area()))
-  @gaps.unload(cells)
+  @gaps.mark_stale(cells)
 }
 
 pub fn Ring.put_on_offer(edit self, cell: Point) {
@@ -198,7 +198,7 @@ pub fn Ring.retry(edit self, request: Request) {
     @state(cell) == if was == :asked(request) { :missing } else { was }
   }
 
-  @gaps.reopen(request)
+  @gaps.retry(request)
 }
 
 // Stores the heights of those of a request's cells that are still waiting for it.

@@ -50,20 +50,20 @@ fn Ring.shown(self) -> List<i32> {
   List.filled_by(9, i => @get(Point { x: i % 3 - 1, y: i / 3 - 1 }) else 0)
 }
 
-test "cells that are unloaded have no heights or marks until they're read again" {
+test "stale cells have no heights or marks until they're read again" {
   var ring = full_ring()
   expect ring.correct(Point { x: 0, y: 0 }, 50) and ring.correct(Point { x: -1, y: 0 }, 40)
-  ring.unload(square(0, 0))
+  ring.mark_stale(square(0, 0))
   expect ring.shown() == [1, 2, 3, 40, 0, 0, 7, 0, 0] and ring.unsaved() == 1
   ring.load(ring.request(Area { west: 0, south: 0, east: 2, north: 2 }), [15, 16, 18, 19])
   expect ring.shown() == [1, 2, 3, 40, 15, 16, 7, 18, 19] and ring.unsaved() == 1
 }
 
-test "an answer fills the cells all around one that was unloaded while it was out" {
+test "an answer fills the cells all around one that went stale while it was out" {
   var ring = Ring(0, 3)
   ring.move_to(square(-1, -1))
   request = ring.request(square(-1, -1))
-  ring.unload(middle)
+  ring.mark_stale(middle)
   ring.load(request, [1, 2, 3, 4, 5, 6, 7, 8, 9])
   expect ring.shown() == [1, 2, 3, 4, 0, 6, 7, 8, 9]
 }
@@ -72,7 +72,7 @@ test "giving up a request that was cut into pieces gives up all of them" {
   var ring = Ring(0, 3)
   ring.move_to(square(-1, -1))
   request = ring.request(square(-1, -1))
-  ring.unload(middle)
+  ring.mark_stale(middle)
   ring.retry(request)
   ring.load(request, [1, 2, 3, 4, 5, 6, 7, 8, 9])
   expect ring.shown() == [0; 9]

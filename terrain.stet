@@ -412,7 +412,7 @@ pub fn Terrain.mark_stale<E>(edit self, ground: Area, save: fn([Correction]) fai
 
     proof covering_cells(old self, ground, level)
     @rings[level].mark_saved(@cells_to_save(ground, level))
-    @rings[level].unload(stale.at_level(level))
+    @rings[level].mark_stale(stale.at_level(level))
   }
 }
 
