@@ -19,32 +19,32 @@ fn save(corrections: [Correction]) {
   for it in corrections { Console.print("save {it.height} at {it.cell.x}, {it.cell.y}") }
 }
 
-fn survey(edit ground: Terrain) {
-  start = ground.position()
-  ground.load_missing(read_strip)
-  ground.correct(start, 411_750)
+fn survey(edit terrain: Terrain) {
+  start = terrain.position()
+  terrain.load_missing(read_strip)
+  terrain.correct(start, 411_750)
 
   for x in 1001..=1500 {
-    ground.move_to(Point { x, y: 1000 }, save)  // save 411750 at 1000, 1000
-    ground.load_missing(read_strip)
+    terrain.move_to(Point { x, y: 1000 }, save)  // save 411750 at 1000, 1000
+    terrain.load_missing(read_strip)
   }
 
-  if ground.height_at(start) is some(sample) {
+  if terrain.height_at(start) is some(sample) {
     Console.print("{sample.height} from level {sample.level}")  // 412000 from level 3
   }
 }
 
 fn main() {
   map = Area { west: 0, south: 0, east: 80_000, north: 50_000 }
-  var ground = Terrain(map, Point { x: 1000, y: 1000 }, side: 256, levels: 5)
+  var terrain = Terrain(map, Point { x: 1000, y: 1000 }, side: 256, levels: 5)
 
   // Corrections that are still in a window are lost without a flush, so flush after a failure too.
-  survey(edit ground) catch problem {
-    ground.flush(save)
+  survey(edit terrain) catch problem {
+    terrain.flush(save)
     fail problem
   }
 
-  ground.flush(save)
+  terrain.flush(save)
 }
 ```
 
@@ -64,27 +64,27 @@ fn read_strip(request: Request, edit heights: List<i32>) {
 
 fn save(corrections: [Correction]) { Console.print("save {corrections.size} cells") }
 
-fn resurvey(edit ground: Terrain) {
-  ground.load_missing(read_strip)
+fn resurvey(edit terrain: Terrain) {
+  terrain.load_missing(read_strip)
   stockpile = Area { west: 1000, south: 1000, east: 1003, north: 1002 }
-  ground.correct_area(stockpile, [1100, 1200, 1300, 1400, 1500, 1602])
+  terrain.correct_area(stockpile, [1100, 1200, 1300, 1400, 1500, 1602])
 
-  ground.move_to(Point { x: 1100, y: 1000 }, save)  // save 6 cells
-  ground.load_missing(read_strip)
-  if ground.height_at(Point { x: 1000, y: 1000 }) is some(sample) {
+  terrain.move_to(Point { x: 1100, y: 1000 }, save)  // save 6 cells
+  terrain.load_missing(read_strip)
+  if terrain.height_at(Point { x: 1000, y: 1000 }) is some(sample) {
     Console.print("{sample.height} from level {sample.level}")  // 1300 from level 1
   }
 }
 
 fn main() {
   map = Area { west: 0, south: 0, east: 80_000, north: 50_000 }
-  var ground = Terrain(map, Point { x: 1000, y: 1000 }, side: 256, levels: 5, rule: :mean)
-  resurvey(edit ground) catch problem {
-    ground.flush(save)
+  var terrain = Terrain(map, Point { x: 1000, y: 1000 }, side: 256, levels: 5, rule: :mean)
+  resurvey(edit terrain) catch problem {
+    terrain.flush(save)
     fail problem
   }
 
-  ground.flush(save)  // save 5 cells
+  terrain.flush(save)  // save 5 cells
 }
 ```
 
@@ -130,37 +130,37 @@ fn reconcile(corrections: [Correction]) {
   for it in corrections { Console.print("is {it.height} still right at {it.cell.x}, {it.cell.y}?") }
 }
 
-fn survey(edit ground: Terrain, bench: Area) {
-  ground.load_missing((request, edit heights) => read_strip(request, edit heights, 1000))
-  ground.correct(Point { x: 990, y: 1000 }, 1020)
-  ground.correct(Point { x: 1010, y: 1000 }, 1050)
+fn survey(edit terrain: Terrain, bench: Area) {
+  terrain.load_missing((request, edit heights) => read_strip(request, edit heights, 1000))
+  terrain.correct(Point { x: 990, y: 1000 }, 1020)
+  terrain.correct(Point { x: 1010, y: 1000 }, 1050)
 
-  ground.mark_stale(bench, reconcile)  // is 1050 still right at 1010, 1000?
-  ground.load_missing((request, edit heights) => read_strip(request, edit heights, 900))
-  if ground.height_at(Point { x: 1010, y: 1000 }) is some(sample) {
+  terrain.mark_stale(bench, reconcile)  // is 1050 still right at 1010, 1000?
+  terrain.load_missing((request, edit heights) => read_strip(request, edit heights, 900))
+  if terrain.height_at(Point { x: 1010, y: 1000 }) is some(sample) {
     Console.print("{sample.height} from level {sample.level}")  // 900 from level 0
   }
 }
 
-fn survey_and_save(edit ground: Terrain, bench: Area) {
-  survey(edit ground, bench) catch problem {
+fn survey_and_save(edit terrain: Terrain, bench: Area) {
+  survey(edit terrain, bench) catch problem {
     // The blast may not be marked yet, and then a flush would write over the new heights. So if
     // this fails too, don't flush.
-    ground.mark_stale(bench, reconcile)
-    ground.flush(save)
+    terrain.mark_stale(bench, reconcile)
+    terrain.flush(save)
     fail problem
   }
 
-  ground.flush(save)  // save 1 cells
+  terrain.flush(save)  // save 1 cells
 }
 
 fn main() {
   map = Area { west: 0, south: 0, east: 80_000, north: 50_000 }
   bench = Area { west: 1005, south: 980, east: 1100, north: 1020 }
-  var ground = Terrain(map, Point { x: 1000, y: 1000 }, side: 256, levels: 5)
-  survey_and_save(edit ground, bench) catch problem {
-    if ground.unsaved() > 0 {
-      Console.print("couldn't save {ground.unsaved().with_noun("correction", "corrections")}")
+  var terrain = Terrain(map, Point { x: 1000, y: 1000 }, side: 256, levels: 5)
+  survey_and_save(edit terrain, bench) catch problem {
+    if terrain.unsaved() > 0 {
+      Console.print("couldn't save {terrain.unsaved().with_noun("correction", "corrections")}")
     }
 
     fail problem

@@ -7,7 +7,7 @@ import ./course { Course }
 import ./layout { Side }
 import ./placement { window }
 import ./ring { height_of }
-import ./terrain { Correction, Request, Rule, Terrain }
+import ./terrain { Correction, Request, Rule, Terrain, covering_cells, covers_points }
 
 // Ground that a window covers is also covered by the next coarser one.
 pub proof fn windows_nest(map: Area, centre: Point, side: Side, level: Level, point: Point) {
@@ -23,19 +23,19 @@ pub proof fn vehicle_is_inside(map: Area, course: Course, side: Side) {
 }
 
 // Those two hold of every Terrain's own windows, whatever has been done to it.
-pub proof fn vehicle_is_in_every_window(ground: Terrain) {
-  require ground.map.has(ground.position())
-  claim every level in 0..ground.levels() {
-    ground.window(level).has(ground.position().at_level(level))
+pub proof fn vehicle_is_in_every_window(terrain: Terrain) {
+  require terrain.map.has(terrain.position())
+  claim every level in 0..terrain.levels() {
+    terrain.window(level).has(terrain.position().at_level(level))
   }
 }
 
-pub proof fn each_window_is_in_the_next(ground: Terrain, level: Level, point: Point) {
-  require ground.map.has(point), level + 1 < ground.levels()
-  require ground.window(level).has(point.at_level(level))
-  claim ground.window(level + 1).has(point.at_level(level + 1))
+pub proof fn each_window_is_in_the_next(terrain: Terrain, level: Level, point: Point) {
+  require terrain.map.has(point), level + 1 < terrain.levels()
+  require terrain.window(level).has(point.at_level(level))
+  claim terrain.window(level + 1).has(point.at_level(level + 1))
 
-  windows_nest(ground.map, ground.centre(), ground.side, level, point)
+  windows_nest(terrain.map, terrain.centre(), terrain.side, level, point)
 }
 
 pub data SaveFailed {}
@@ -52,10 +52,10 @@ fn Disk.save(edit self, corrections: [Correction]) {
   @saved.extend(corrections)
 }
 
-pub fn move_and_save(edit ground: Terrain, position: Point, edit disk: Disk) {
-  claim if fails { identical(ground, old ground) }
+pub fn move_and_save(edit terrain: Terrain, position: Point, edit disk: Disk) {
+  claim if fails { identical(terrain, old terrain) }
   claim disk.calls <= old disk.calls + 1
-  claim if succeeds { ground.position() == position }
+  claim if succeeds { terrain.position() == position }
 
   // A move only fails if its save does.
   claim fails == (disk.calls > old disk.calls and disk.saved == old disk.saved)
@@ -64,37 +64,37 @@ pub fn move_and_save(edit ground: Terrain, position: Point, edit disk: Disk) {
   claim every it: Correction {
     disk.saved.count_of(it)
       == (old disk.saved).count_of(it)
-        + Int((old ground).holds(it) and not ground.window(it.level).has(it.cell))
+        + Int((old terrain).holds(it) and not terrain.window(it.level).has(it.cell))
   }
 
   // No correction is lost.
   claim every it: Correction {
-    if (old ground).holds(it) { ground.holds(it) or disk.saved.has(it) }
+    if (old terrain).holds(it) { terrain.holds(it) or disk.saved.has(it) }
   }
 
-  ground.move_to(position, corrections => disk.save(corrections))
+  terrain.move_to(position, corrections => disk.save(corrections))
 }
 
-pub fn flush_and_save(edit ground: Terrain, edit disk: Disk) {
-  claim if fails { identical(ground, old ground) }
+pub fn flush_and_save(edit terrain: Terrain, edit disk: Disk) {
+  claim if fails { identical(terrain, old terrain) }
   claim disk.calls <= old disk.calls + 1
   claim fails == (disk.calls > old disk.calls and disk.saved == old disk.saved)
   claim every it: Correction {
     disk.saved.count_of(it)
-      == (old disk.saved).count_of(it) + Int(succeeds and (old ground).holds(it))
+      == (old disk.saved).count_of(it) + Int(succeeds and (old terrain).holds(it))
   }
 
   claim every it: Correction {
-    if (old ground).holds(it) { ground.holds(it) or disk.saved.has(it) }
+    if (old terrain).holds(it) { terrain.holds(it) or disk.saved.has(it) }
   }
 
-  ground.flush(corrections => disk.save(corrections))
+  terrain.flush(corrections => disk.save(corrections))
 }
 
-pub fn mark_and_save(edit ground: Terrain, stale: Area, edit disk: Disk) {
-  claim if fails { identical(ground, old ground) }
+pub fn mark_and_save(edit terrain: Terrain, ground: Area, edit disk: Disk) {
+  claim if fails { identical(terrain, old terrain) }
   claim if succeeds {
-    every level in 0..ground.levels() { ground.is_marked_stale(old ground, stale, level) }
+    every level in 0..terrain.levels() { terrain.is_marked_stale(old terrain, ground, level) }
   }
 
   claim disk.calls <= old disk.calls + 1
@@ -102,53 +102,53 @@ pub fn mark_and_save(edit ground: Terrain, stale: Area, edit disk: Disk) {
   claim every it: Correction {
     disk.saved.count_of(it)
       == (old disk.saved).count_of(it) + Int(
-        succeeds and (old ground).holds(it) and (old ground).hands_back(stale, it.level, it.cell)
+        succeeds and (old terrain).holds(it) and (old terrain).hands_back(ground, it.level, it.cell)
       )
   }
 
   claim every it: Correction {
-    if (old ground).holds(it) { ground.holds(it) or disk.saved.has(it) }
+    if (old terrain).holds(it) { terrain.holds(it) or disk.saved.has(it) }
   }
 
-  ground.mark_stale(stale, corrections => disk.save(corrections))
+  terrain.mark_stale(ground, corrections => disk.save(corrections))
 }
 
 // No height from before a blast is shown for its area, even after an earlier answer comes in. The
 // ground that it didn't touch keeps its heights.
 pub fn mark_and_answer_late(
-  edit ground: Terrain,
-  stale: Area,
+  edit terrain: Terrain,
+  ground: Area,
   edit disk: Disk,
   request: Request,
   heights: [i32],
 ) {
   claim if succeeds {
     every point: Point {
-      if stale.has(point) { ground.height_at(point) is none }
+      if ground.has(point) { terrain.height_at(point) is none }
     }
   }
 
-  claim every level in 0..ground.levels() {
+  claim every level in 0..terrain.levels() {
     every cell: Point {
-      spec was = (old ground).state(level, cell).height()
-      if was is not none and ground.state(level, cell).height() != was {
+      spec was = (old terrain).state(level, cell).height()
+      if was is not none and terrain.state(level, cell).height() != was {
         any point: Point {
-          stale.has(point) and ground.map.has(point) and point.at_level(level) == cell
+          ground.has(point) and terrain.map.has(point) and point.at_level(level) == cell
         }
       }
     }
   }
 
-  proof terrain.covers_points(ground, stale)
-  mark_and_save(edit ground, stale, edit disk)
-  ground.load(request, heights)
+  proof covers_points(terrain, ground)
+  mark_and_save(edit terrain, ground, edit disk)
+  terrain.load(request, heights)
 }
 
 pub data ReadFailed {}
 
 // This has load_missing's claims proved for a read that may fail, or give any number of heights.
-pub fn load_from(edit ground: Terrain, heights: [i32], failing_level: Int) {
-  ground.load_missing((request, edit strip) => {
+pub fn load_from(edit terrain: Terrain, heights: [i32], failing_level: Int) {
+  terrain.load_missing((request, edit strip) => {
     if request.level == failing_level { fail ReadFailed {} }
     strip.extend(heights)
   })

@@ -11,42 +11,42 @@ fn empty(side: Side) -> Terrain {
 }
 
 fn loaded(side: Side) -> Terrain {
-  var ground = empty(side)
-  ground.load_missing((request, edit heights) => heights.grow_by(request.area.cell_count(), 1000))
-  ground
+  var terrain = empty(side)
+  terrain.load_missing((request, edit heights) => heights.grow_by(request.area.cell_count(), 1000))
+  terrain
 }
 
-fn take_requests(edit ground: Terrain) -> List<Request> {
+fn take_requests(edit terrain: Terrain) -> List<Request> {
   var requests = List<Request>()
-  while ground.next_request() is some(request) { requests.push(request) }
+  while terrain.next_request() is some(request) { requests.push(request) }
   requests
 }
 
 // Returns windows whose first requests are all still out.
 fn waiting(side: Side) -> Terrain {
-  var ground = empty(side)
-  _ = take_requests(edit ground)
-  ground
+  var terrain = empty(side)
+  _ = take_requests(edit terrain)
+  terrain
 }
 
 // Returns windows in which some areas went stale, and then couldn't be read.
 fn given_up(side: Side, areas: [Area]) -> Terrain {
-  var ground = loaded(side)
+  var terrain = loaded(side)
   for area in areas {
-    ground.mark_stale(area, _ => {})
+    terrain.mark_stale(area, _ => {})
   }
 
-  for request in take_requests(edit ground) { ground.retry(request) }
-  ground
+  for request in take_requests(edit terrain) { terrain.retry(request) }
+  terrain
 }
 
-fn mark_and_load(take ground: Terrain, areas: [Area]) {
+fn mark_and_load(take terrain: Terrain, areas: [Area]) {
   for area in areas {
-    ground.mark_stale(area, _ => {})
+    terrain.mark_stale(area, _ => {})
   }
 
   var cells = 0, requests = 0
-  ground.load_missing((request, edit heights) => {
+  terrain.load_missing((request, edit heights) => {
     heights.grow_by(request.area.cell_count(), 900)
     cells += heights.size
     requests += 1

@@ -18,10 +18,10 @@ fn report<E>(title: Str, unit: Str, work: fn() -> (Int, Int) fails E) fails E {
 }
 
 // Answers every request from one buffer, so that only the package's own work is timed.
-fn answer_all(edit ground: Terrain, buffer: [i32]) -> Int {
+fn answer_all(edit terrain: Terrain, buffer: [i32]) -> Int {
   var cells = 0
-  while ground.next_request() is some(request) {
-    ground.load(request, buffer[..request.area.cell_count()])
+  while terrain.next_request() is some(request) {
+    terrain.load(request, buffer[..request.area.cell_count()])
     cells += request.area.cell_count()
   }
 
@@ -29,26 +29,29 @@ fn answer_all(edit ground: Terrain, buffer: [i32]) -> Int {
 }
 
 // Returns the number of cells that were loaded.
-fn drive(edit ground: Terrain, buffer: [i32], steps: Int, east: Int, north: Int) -> Int {
+fn drive(edit terrain: Terrain, buffer: [i32], steps: Int, east: Int, north: Int) -> Int {
   var cells = 0
   for _ in 0..steps {
-    ground.move_to(Point { x: ground.position().x + east, y: ground.position().y + north }, _ => {})
-    cells += answer_all(edit ground, buffer)
+    terrain.move_to(
+      Point { x: terrain.position().x + east, y: terrain.position().y + north },
+      _ => {},
+    )
+    cells += answer_all(edit terrain, buffer)
   }
 
   cells
 }
 
-fn query(ground: Terrain, reach: Int) -> (Int, Int) {
+fn query(terrain: Terrain, reach: Int) -> (Int, Int) {
   var rng = random.new(1), total = 0
-  here = ground.position()
+  here = terrain.position()
   points = List.filled_by(1 << 16, _ => Point {
     x: here.x + rng.below(2 * reach) - reach,
     y: here.y + rng.below(2 * reach) - reach,
   })
 
   for _ in 0..200 {
-    for point in points { total += ground.height_at(point)?.height else 0 }
+    for point in points { total += terrain.height_at(point)?.height else 0 }
   }
 
   (200 * points.size, total)
@@ -57,18 +60,18 @@ fn query(ground: Terrain, reach: Int) -> (Int, Int) {
 fn main() {
   side: Side = if Env.args() is [text] { text.to_int() else panic("not a number") } else { 1024 }
   buffer = List.filled_by(side * side, i => i32(i))
-  var ground = Terrain(map, start, side, levels)
-  report("first load", "cell", () => (answer_all(edit ground, buffer), 0))
-  report("drive east", "step", () => (100_000, drive(edit ground, buffer, 100_000, 1, 0)))
-  report("drive north", "step", () => (100_000, drive(edit ground, buffer, 100_000, 0, 1)))
-  report("height_at, near the vehicle", "query", () => query(ground, side / 8 + 1))
-  report("height_at, anywhere", "query", () => query(ground, side << (levels - 2)))
+  var terrain = Terrain(map, start, side, levels)
+  report("first load", "cell", () => (answer_all(edit terrain, buffer), 0))
+  report("drive east", "step", () => (100_000, drive(edit terrain, buffer, 100_000, 1, 0)))
+  report("drive north", "step", () => (100_000, drive(edit terrain, buffer, 100_000, 0, 1)))
+  report("height_at, near the vehicle", "query", () => query(terrain, side / 8 + 1))
+  report("height_at, anywhere", "query", () => query(terrain, side << (levels - 2)))
 
-  window = ground.window(0)
+  window = terrain.window(0)
   report("patch", "call", () => {
     var views = 0
     for i in 0..1_000_000 {
-      views += ground.patch(Area { ..window, west: window.west + i % side })?.views().size else 0
+      views += terrain.patch(Area { ..window, west: window.west + i % side })?.views().size else 0
     }
 
     (1_000_000, views)
@@ -76,15 +79,15 @@ fn main() {
 
   report("correct a whole window", "cell", () => {
     for y in window.south..window.north {
-      for x in window.west..window.east { ground.correct(Point { x, y }, 7) }
+      for x in window.west..window.east { terrain.correct(Point { x, y }, 7) }
     }
 
-    (window.cell_count(), ground.unsaved())
+    (window.cell_count(), terrain.unsaved())
   })
 
   report("jump, saving all of it", "cell", () => {
     var saved = 0
-    ground.move_to(start, corrections => { saved += corrections.size })
+    terrain.move_to(start, corrections => { saved += corrections.size })
     (window.cell_count(), saved)
   })
 
@@ -108,19 +111,19 @@ fn main() {
   if side >= 3 { time_scans(side, buffer) }
 }
 
-fn time_blasts(edit ground: Terrain, buffer: [i32]) {
+fn time_blasts(edit terrain: Terrain, buffer: [i32]) {
   report("mark_stale, the whole map", "call", () => {
-    ground.mark_stale(map, _ => {})
+    terrain.mark_stale(map, _ => {})
     (1, 0)
   })
 
-  _ = answer_all(edit ground, buffer)
+  _ = answer_all(edit terrain, buffer)
   var rng = random.new(1)
   report("mark_stale and load, 8 by 8", "call", () => {
     var cells = 0
     for _ in 0..100_000 {
-      ground.mark_stale(random_bench(edit rng, ground.window(0)), _ => {})
-      cells += answer_all(edit ground, buffer)
+      terrain.mark_stale(random_bench(edit rng, terrain.window(0)), _ => {})
+      cells += answer_all(edit terrain, buffer)
     }
 
     (100_000, cells)
@@ -128,10 +131,10 @@ fn time_blasts(edit ground: Terrain, buffer: [i32]) {
 
   report("the same, 1,000 before a read", "call", () => {
     for _ in 0..1000 {
-      ground.mark_stale(random_bench(edit rng, ground.window(0)), _ => {})
+      terrain.mark_stale(random_bench(edit rng, terrain.window(0)), _ => {})
     }
 
-    (1000, answer_all(edit ground, buffer))
+    (1000, answer_all(edit terrain, buffer))
   })
 }
 
@@ -142,9 +145,9 @@ fn random_bench(edit rng: random.Rng, window: Area) -> Area {
 }
 
 fn time_scans(side: Side, buffer: [i32]) {
-  var ground = Terrain(map, start, side, levels, rule: :mean)
-  _ = answer_all(edit ground, buffer)
-  window = ground.window(0)
+  var terrain = Terrain(map, start, side, levels, rule: :mean)
+  _ = answer_all(edit terrain, buffer)
+  window = terrain.window(0)
   scan = Area {
     west: window.west + 1,
     south: window.south + 1,
@@ -153,15 +156,15 @@ fn time_scans(side: Side, buffer: [i32]) {
   }
 
   report("correct_area, with a rule", "cell", () => {
-    ground.correct_area(scan, buffer[..scan.cell_count()])
-    (scan.cell_count(), ground.unsaved())
+    terrain.correct_area(scan, buffer[..scan.cell_count()])
+    (scan.cell_count(), terrain.unsaved())
   })
 
   report("correct, with a rule", "call", () => {
     for i in 0..1_000_000 {
-      ground.correct(Point { ..start, x: scan.west + i % scan.columns() }, i32(i))
+      terrain.correct(Point { ..start, x: scan.west + i % scan.columns() }, i32(i))
     }
 
-    (1_000_000, ground.unsaved())
+    (1_000_000, terrain.unsaved())
   })
 }

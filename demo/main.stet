@@ -30,31 +30,31 @@ fn Office.save(edit self, corrections: [Correction]) {
 fn pit_height(x: Int, y: Int) -> i32 { i32((min((x * x + y * y).isqrt() / 24, 10) - 10) * 15_000) }
 
 // Drives east or west a metre at a time.
-fn drive(edit ground: Terrain, edit office: Office, to_x: Int) {
-  while ground.position().x != to_x {
-    here = ground.position()
+fn drive(edit terrain: Terrain, edit office: Office, to_x: Int) {
+  while terrain.position().x != to_x {
+    here = terrain.position()
     next = Point { ..here, x: here.x + (to_x - here.x).sign() }
-    ground.move_to(next, corrections => office.save(corrections))
-    ground.load_missing((request, edit heights) => office.read(request, edit heights))
+    terrain.move_to(next, corrections => office.save(corrections))
+    terrain.load_missing((request, edit heights) => office.read(request, edit heights))
   }
 }
 
-fn describe_sump(ground: Terrain) {
-  answer = match ground.height_at(sump) {
+fn describe_sump(terrain: Terrain) {
+  answer = match terrain.height_at(sump) {
     some(sample) => "{sample.height} mm, from level {sample.level}"
     none => "not loaded"
   }
 
-  Console.print("From x = {ground.position().x}, the sump is {answer}.")
+  Console.print("From x = {terrain.position().x}, the sump is {answer}.")
 }
 
 // Draws the level that answers at each place, with north at the top.
-fn draw_levels(ground: Terrain) {
-  here = ground.position()
+fn draw_levels(terrain: Terrain) {
+  here = terrain.position()
   for row in reverse -8..8 {
     var line = ""
     for column in -16..20 {
-      sample = ground.height_at(Point { x: here.x + column * 8, y: here.y + row * 16 })
+      sample = terrain.height_at(Point { x: here.x + column * 8, y: here.y + row * 16 })
       line.add(if row == 0 and column == 0 { ">" } else { sample.map(it => "{it.level}") else "." })
     }
 
@@ -62,8 +62,8 @@ fn draw_levels(ground: Terrain) {
   }
 }
 
-fn describe_area(ground: Terrain, area: Area) {
-  patch = ground.patch(area) else return Console.print("That area isn't loaded.")
+fn describe_area(terrain: Terrain, area: Area) {
+  patch = terrain.patch(area) else return Console.print("That area isn't loaded.")
   var lowest = i32.max_value()
   for view in patch.views() {
     for y in view.area.south..view.area.north {
@@ -77,18 +77,18 @@ fn describe_area(ground: Terrain, area: Area) {
 }
 
 fn main() {
-  var office = Office {}, ground = Terrain(mine, Point { x: -300, y: 0 }, side: 64, levels: 3)
-  drive(edit ground, edit office, 0)
-  draw_levels(ground)
+  var office = Office {}, terrain = Terrain(mine, Point { x: -300, y: 0 }, side: 64, levels: 3)
+  drive(edit terrain, edit office, 0)
+  draw_levels(terrain)
 
-  ground.correct(sump, -152_400)
-  describe_area(ground, Area { west: -10, south: -10, east: 10, north: 10 })
+  terrain.correct(sump, -152_400)
+  describe_area(terrain, Area { west: -10, south: -10, east: 10, north: 10 })
   for stop in [40, 300, 0] {
-    drive(edit ground, edit office, stop)
-    describe_sump(ground)
+    drive(edit terrain, edit office, stop)
+    describe_sump(terrain)
   }
 
-  ground.flush(corrections => office.save(corrections))
+  terrain.flush(corrections => office.save(corrections))
   Console.print(
     "Read {office.cells_read.with_commas()} of {mine.cell_count().with_commas()} cells."
   )

@@ -15,8 +15,8 @@ run_with() {
     inside && /^fn read_strip/ { print "  " read }
     inside && /^fn reconcile/ { print "  " reconcile }
     inside && /^fn / { in_survey = /^fn survey\(/ }
-    inside && in_survey && /^  ground\./ && ++calls == stop {
-      print "  if ground.levels() > 1 { fail Stopped {} }"
+    inside && in_survey && /^  terrain\./ && ++calls == stop {
+      print "  if terrain.levels() > 1 { fail Stopped {} }"
     }
     END { print "\ndata Unreadable {}\ndata Unwritable {}\ndata Stopped {}" }
   ' README.md > $example

@@ -31,7 +31,7 @@ import mine/terrain { Area, Point, Terrain }
 fn main() {
   map = Area { west: 0, south: 0, east: 2, north: 1 }
   here = Point { x: 0, y: 0 }
-  var ground = Terrain(map, here, side: 256, levels: 5, rule: $1)
+  var terrain = Terrain(map, here, side: 256, levels: 5, rule: $1)
   $2
 }
 END
@@ -44,20 +44,20 @@ while read -r rule call; do
   all="$all
   $call"
 done <<'END'
-none  Console.print("{ground.position()} {ground.levels()} {ground.window(0)}")
-none  Console.print("{ground.is_loaded()}")
-none  Console.print("{ground.unsaved()}")
-none  ground.move_to(Point { x: 500, y: 0 }, cells => Console.print("{cells.size}"))
-none  ground.load_missing((it, edit heights) => heights.grow_by(it.area.cell_count(), 1))
-none  if ground.next_request() is some(request) { ground.load(request, [1]) }
-none  if ground.next_request() is some(request) { ground.retry(request) }
-none  ground.mark_stale(map, cells => Console.print("{cells.size}"))
-none  Console.print("{ground.height_at(here) is none}")
-none  if ground.patch(map) is some(it) { Console.print("{it.views()[0].row(0)}") }
-none  Console.print("{ground.patch_at_level(map, 1) is none}")
-none  ground.correct(here, 7)
-:mean ground.correct(here, 7)
-:mean ground.correct_area(map, [7, 8])
-none  ground.flush(cells => Console.print("{cells.size}"))
+none  Console.print("{terrain.position()} {terrain.levels()} {terrain.window(0)}")
+none  Console.print("{terrain.is_loaded()}")
+none  Console.print("{terrain.unsaved()}")
+none  terrain.move_to(Point { x: 500, y: 0 }, cells => Console.print("{cells.size}"))
+none  terrain.load_missing((it, edit heights) => heights.grow_by(it.area.cell_count(), 1))
+none  if terrain.next_request() is some(request) { terrain.load(request, [1]) }
+none  if terrain.next_request() is some(request) { terrain.retry(request) }
+none  terrain.mark_stale(map, cells => Console.print("{cells.size}"))
+none  Console.print("{terrain.height_at(here) is none}")
+none  if terrain.patch(map) is some(it) { Console.print("{it.views()[0].row(0)}") }
+none  Console.print("{terrain.patch_at_level(map, 1) is none}")
+none  terrain.correct(here, 7)
+:mean terrain.correct(here, 7)
+:mean terrain.correct_area(map, [7, 8])
+none  terrain.flush(cells => Console.print("{cells.size}"))
 END
 release_calls :mean "$all"
