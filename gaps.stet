@@ -6,28 +6,46 @@ import ./course { Course }
 // A strip to read from the height map. `area` is counted in the cells of `level`.
 pub type Request { pub readonly level: Level, pub readonly area: Area, ticket: Int }
 
-type Stage = unasked | asked(Request) | given_up
+// Why a gap's cells aren't loaded. A gap starts out as new ground or as stale, and then goes back
+// and forth between asked for and given up until it's loaded. Stale ground has its own kinds all
+// the way, since it's merged differently once it has been given up.
+type Kind = new | asked(Request) | given_up | stale | stale_asked(Request) | stale_given_up
 
-// A strip that hasn't arrived. One that's unasked is new ground, unless it's stale.
+// Returns the request that's out for a gap, if there is one.
+inline fn Kind.request(self) -> Request? {
+  if self is :asked(request) | :stale_asked(request) { request } else { none }
+}
+
+fn Kind.after_request(self, request: Request) -> Kind {
+  match self {
+    :new | :asked(_) | :given_up => :asked(request)
+    :stale | :stale_asked(_) | :stale_given_up => :stale_asked(request)
+  }
+}
+
+fn Kind.after_retry(self) -> Kind {
+  match self {
+    :new | :asked(_) | :given_up => :given_up
+    :stale | :stale_asked(_) | :stale_given_up => :stale_given_up
+  }
+}
+
+// A strip that hasn't arrived.
 //
 // While it has a request, it only loses cells, as they leave the window or go stale. That may cut
 // it into several gaps with the same request. So an answer can only fill cells that have been
 // waiting since it was asked for, and none of those can have been corrected.
-type Gap { area: Area, stage: Stage, is_stale: Bool = false }
+type Gap { area: Area, kind: Kind }
 
-fn Gap.is_missing(self) -> Bool { @stage is not :asked(_) }
+fn Gap.is_missing(self) -> Bool { @kind.request() is none }
 
-fn Gap.is_newly_stale(self) -> Bool { @is_stale and @stage is :unasked }
+fn Gap.is_given_up(self) -> Bool { @kind is :given_up | :stale_given_up }
 
-fn Gap.is_like(self, other: Gap) -> Bool { @stage == other.stage and @is_stale == other.is_stale }
+// Another Terrain's request can have the same ticket, so all of it has to match.
+inline fn Gap.is_waiting_for(self, request: Request) -> Bool { @kind.request() == request }
 
 inline fn Gap.can_merge(self, other: Gap) -> Bool {
-  @area.can_merge(other.area) and @is_like(other)
-}
-
-// Says whether this is a piece of a request's strip, which may have gone stale since.
-fn Gap.is_part_of(self, request: Request) -> Bool {
-  @stage == :asked(request) or @is_newly_stale() and request.area.encloses(@area)
+  @area.can_merge(other.area) and @kind == other.kind
 }
 
 // Every cell of `requested` is either loaded or in one gap, and nobody has asked for the rest of
@@ -42,7 +60,7 @@ pub type Gaps {
   claim @window.encloses(@requested)
   claim every gap in @list { @requested.encloses(gap.area) and not gap.area.is_empty() }
   claim every gap in @list {
-    if gap.stage is :asked(request) {
+    if gap.kind.request() is some(request) {
       request.area.encloses(gap.area) and request.level == @level and request.ticket <= @last_ticket
     }
   }
@@ -77,7 +95,7 @@ pub spec fn Gaps.status(self, cell: Point) -> Status {
   if not @window.has(cell) { return :outside }
   if not @requested.has(cell) { return :missing }
   gap = @list.first_where(gap => gap.area.has(cell)) else return :loaded
-  if gap.stage is :asked(request) { :asked(request) } else { :missing }
+  if gap.kind.request() is some(request) { :asked(request) } else { :missing }
 }
 
 // Says whether a cell hasn't been requested since it came into the window.
@@ -86,9 +104,7 @@ pub spec fn Gaps.is_new(self, cell: Point) -> Bool {
 }
 
 spec fn is_in_new_gap(gaps: [Gap], cell: Point) -> Bool {
-  any gap in gaps {
-    gap.area.has(cell) and gap.stage is :unasked and not gap.is_stale
-  }
+  any gap in gaps { gap.area.has(cell) and gap.kind is :new }
 }
 
 pub spec fn Gaps.count(self) -> Int { @list.size }
@@ -191,7 +207,7 @@ pub fn Gaps.mark_stale(edit self, cells: Area) {
     @add_stale_gap(strip)
 
     // What's left of a request is merged too, or each later area would cut up every piece of it.
-    @merge(gap => gap.area.touches(strip) and (gap.is_newly_stale() or not gap.is_missing()))
+    @merge(gap => gap.area.touches(strip) and (gap.kind is :stale or not gap.is_missing()))
   }
 }
 
@@ -226,7 +242,7 @@ fn stale_strips(cells: Area, gaps: [Gap]) -> List<Area> {
     + stale_strips(north, missing)
 
   // It's quicker to replace stale strips than to fill in around them.
-  if not parts.is_empty() and missing.all(gap => gap.is_newly_stale()) { [cells] } else { parts }
+  if not parts.is_empty() and missing.all(gap => gap.kind is :stale) { [cells] } else { parts }
 }
 
 spec fn is_in_strip(strips: [Area], cell: Point) -> Bool {
@@ -244,7 +260,7 @@ fn Gaps.add_stale_gap(edit self, strip: Area) {
   }
 
   cut_out(edit @list, strip)
-  @list.push(Gap { area: strip, stage: :unasked, is_stale: true })
+  @list.push(Gap { area: strip, kind: :stale })
 }
 
 // Merges some gaps with those of their own kind, until no two lie side by side or make a rectangle.
@@ -309,7 +325,7 @@ spec fn is_covered(gaps: [Gap], others: [Gap]) -> Bool {
   every gap in gaps {
     every cell: Point {
       if gap.area.has(cell) {
-        any other in others { other.area.has(cell) and other.is_like(gap) }
+        any other in others { other.area.has(cell) and other.kind == gap.kind }
       }
     }
   }
@@ -336,7 +352,7 @@ fn cut_out(edit gaps: List<Gap>, hole: Area) {
 spec fn is_cut(gaps: [Gap], before: [Gap], hole: Area) -> Bool {
   (every gap in gaps {
     not gap.area.is_empty()
-      and any whole in before { whole.area.encloses(gap.area) and whole.is_like(gap) }
+      and any whole in before { whole.area.encloses(gap.area) and whole.kind == gap.kind }
   })
     and every cell: Point {
       if is_in_gap(before, cell) and not hole.has(cell) { is_in_gap(gaps, cell) }
@@ -414,7 +430,7 @@ pub fn Gaps.put_on_offer(edit self, cell: Point) {
   if @requested.is_empty() or not @window.has(cell) { return }
   [western, eastern, _, _] = @window.borders(@requested)
   edge = if cell.x < @requested.west { western } else { eastern }
-  @list.push(Gap { area: edge, stage: :unasked })
+  @list.push(Gap { area: edge, kind: :new })
   @requested = @requested.joined(edge)
 }
 
@@ -446,9 +462,9 @@ pub fn Gaps.request(edit self, strip: Area) -> Request {
   @last_ticket += 1
   request = Request { level: @level, area: strip, ticket: @last_ticket }
   if edit @list.first_where(gap => gap.area == strip) is some(gap) {
-    gap.stage = :asked(request)
+    gap.kind = gap.kind.after_request(request)
   } else {
-    @list.push(Gap { area: strip, stage: :asked(request) })
+    @list.push(Gap { area: strip, kind: :asked(request) })
     @requested = if @requested.is_empty() { strip } else { @requested.joined(strip) }
   }
 
@@ -493,16 +509,18 @@ pub fn Gaps.retry(edit self, request: Request) {
   }
 
   first = @find(request) else return
-  is_stale = @list[first].is_stale
+  kind = @list[first].kind.after_retry()
   for edit gap in @list {
-    if gap.is_part_of(request) { gap = Gap { area: gap.area, stage: :given_up, is_stale } }
+    // What went stale inside the strip is given up with it, so that the strip can be whole again.
+    is_hole = gap.kind is :stale and request.area.encloses(gap.area)
+    if gap.is_waiting_for(request) or is_hole { gap.kind = kind }
   }
 
   // Its pieces go back together. Stale strips are seldom outer ones, so they merge where they
   // touch.
   @merge(gap => {
-    is_neighbor = is_stale and gap.is_stale and gap.area.touches(request.area)
-    gap.stage is :given_up and (request.area.encloses(gap.area) or is_neighbor)
+    is_neighbor = kind is :stale_given_up and gap.kind == kind and gap.area.touches(request.area)
+    gap.is_given_up() and (request.area.encloses(gap.area) or is_neighbor)
   })
 
   @merge_outer_gaps()
@@ -529,7 +547,7 @@ fn Gaps.remove_edge(edit self) -> Bool {
   claim every cell: Point { is_in_new_gap(@list, cell) == is_in_new_gap(old @list, cell) }
 
   for index, gap in @list {
-    if gap.stage is :given_up and @requested.without_edge(gap.area) is some(rest) {
+    if gap.is_given_up() and @requested.without_edge(gap.area) is some(rest) {
       @requested = rest
       _ = @list.remove(index)
       return true
@@ -549,13 +567,12 @@ fn Gaps.widen(edit self, outer: Area) {
   claim every cell: Point { is_in_new_gap(@list, cell) == is_in_new_gap(old @list, cell) }
 
   for strip in outer.without(@requested) {
-    if not strip.is_empty() { @list.push(Gap { area: strip, stage: :given_up }) }
+    if not strip.is_empty() { @list.push(Gap { area: strip, kind: :given_up }) }
   }
 
   @requested = outer
 }
 
 fn Gaps.find(self, request: Request) -> Size? {
-  // Another Terrain's request can have the same ticket, so all of it has to match.
-  @list.find_where(gap => gap.stage == :asked(request))
+  @list.find_where(gap => gap.is_waiting_for(request))
 }
