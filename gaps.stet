@@ -1,4 +1,7 @@
 // Keeps track of the cells of one window that aren't loaded, and of who was asked for them.
+
+part offers, strips
+
 import random
 import ./area { Area, Level, Point }
 import ./course { Course }
@@ -43,10 +46,6 @@ fn Gap.is_given_up(self) -> Bool { @kind is :given_up | :stale_given_up }
 
 // Another Terrain's request can have the same ticket, so all of it has to match.
 inline fn Gap.is_waiting_for(self, request: Request) -> Bool { @kind.request() == request }
-
-inline fn Gap.can_merge(self, other: Gap) -> Bool {
-  @area.can_merge(other.area) and @kind == other.kind
-}
 
 // Every cell of `requested` is either loaded or in one gap, and nobody has asked for the rest of
 // the window. So however many moves go by between reads, they add up to at most four new strips.
@@ -111,29 +110,6 @@ pub spec fn Gaps.count(self) -> Int { @list.size }
 
 // Says whether it's too late for `request` to return this one.
 pub spec fn Gaps.is_past(self, request: Request) -> Bool { request.ticket <= @last_ticket }
-
-// Says whether a strip could be requested next. A new strip runs along one whole edge of
-// `requested`, which keeps that a rectangle. A corner goes with whichever of its edges is later.
-pub spec fn Gaps.is_offer(self, strip: Area) -> Bool {
-  (any gap in @list { gap.is_missing() and gap.area == strip })
-    or not strip.is_empty()
-      and if @requested.is_empty() {
-        strip == @window
-      } else {
-        @window.borders(@requested).has(strip)
-      }
-}
-
-pub spec fn Gaps.is_on_offer(self, cell: Point) -> Bool {
-  any strip: Area { @is_offer(strip) and strip.has(cell) }
-}
-
-pub proof fn missing_cells_bring_offers(gaps: Gaps) {
-  require every strip: Area { not gaps.is_offer(strip) }
-  claim every cell: Point { gaps.status(cell) is not :missing }
-}
-
-fn Gaps.has_unrequested(self) -> Bool { @requested != @window and not @window.is_empty() }
 
 pub inline fn Gaps.is_loaded(self, cell: Point) -> Bool {
   @requested.has(cell) and not @list.any(gap => gap.area.has(cell))
@@ -211,44 +187,6 @@ pub fn Gaps.mark_stale(edit self, cells: Area) {
   }
 }
 
-// Returns parts of an area that take in all of its cells that are loaded or asked for. They leave
-// out new ground and strips that were given up, so that a stale area never joins one to the other.
-fn stale_strips(cells: Area, gaps: [Gap]) -> List<Area> {
-  claim every strip in result { cells.encloses(strip) and not strip.is_empty() }
-  claim every cell: Point {
-    not (is_in_strip(result, cell) and is_in_new_gap(gaps, cell))
-  }
-
-  claim every cell: Point {
-    if cells.has(cell) {
-      is_in_strip(result, cell) or any gap in gaps { gap.is_missing() and gap.area.has(cell) }
-    }
-  }
-
-  claim terminates
-  decreases cells.columns() + cells.rows()
-
-  if cells.is_empty() { return [] }
-  missing = gaps.filter(gap => gap.area.overlaps(cells) and gap.is_missing())
-  if missing.is_empty() { return [cells] }
-  var rng = random.new(missing.size)
-  hole = missing[rng.below(missing.size)]
-  [west, east, south, north] = cells.without(hole.area)
-
-  // allow(deep-input): as in quicksort, a random cut keeps this shallow however the gaps lie.
-  parts = stale_strips(west, missing)
-    + stale_strips(east, missing)
-    + stale_strips(south, missing)
-    + stale_strips(north, missing)
-
-  // It's quicker to replace stale strips than to fill in around them.
-  if not parts.is_empty() and missing.all(gap => gap.kind is :stale) { [cells] } else { parts }
-}
-
-spec fn is_in_strip(strips: [Area], cell: Point) -> Bool {
-  any strip in strips { strip.has(cell) }
-}
-
 // Makes a strip a stale gap of its own.
 fn Gaps.add_stale_gap(edit self, strip: Area) {
   proved require @requested.encloses(strip) and not strip.is_empty()
@@ -261,177 +199,6 @@ fn Gaps.add_stale_gap(edit self, strip: Area) {
 
   cut_out(edit @list, strip)
   @list.push(Gap { area: strip, kind: :stale })
-}
-
-// Merges some gaps with those of their own kind, until no two lie side by side or make a rectangle.
-// That leaves only one way to cut a shape, however many pieces it came in.
-fn Gaps.merge(edit self, is_chosen: fn(Gap) -> Bool) {
-  claim @is_regrouped(old self)
-
-  // They go at the end of the list, so that the others are only looked at once.
-  var first = @list.size
-  for index in reverse 0..@list.size {
-    // Without this the proof is a long search, which a user's release may have to repeat.
-    invariant @is_regrouped(old self)
-
-    if not is_chosen(@list[index]) { continue }
-    first -= 1
-    @list.swap(index, first)
-  }
-
-  // No two of those from `first` up to `next` can be merged.
-  var next = first
-  while next < @list.size {
-    invariant @is_regrouped(old self)
-
-    if @list[first..next].find_last_where(gap => gap.can_merge(@list[next])) is some(at) {
-      next -= 1
-      @list.swap(first + at, next)
-      @merge_with_next(next)
-    } else {
-      next += 1
-    }
-  }
-}
-
-// Says that nothing has changed but how the gaps are cut.
-spec fn Gaps.is_regrouped(self, before: Gaps) -> Bool {
-  @window == before.window and every cell: Point {
-    @status(cell) == before.status(cell) and @is_new(cell) == before.is_new(cell)
-  }
-}
-
-// Merges a gap with the next one, and leaves those before them where they are.
-fn Gaps.merge_with_next(edit self, index: Size) {
-  require index + 1 < @list.size, @list[index].can_merge(@list[index + 1])
-  claim @is_regrouped(old self)
-
-  other = @list.remove(index + 1)
-  gap = @list.remove(index)
-  spec rest = @list
-  [southern, middle, northern] = gap.area.merged(other.area)
-  @list.push(Gap { ..gap, area: middle })
-  if not southern.is_empty() { @list.push(Gap { ..gap, area: southern }) }
-  if not northern.is_empty() { @list.push(Gap { ..gap, area: northern }) }
-  prove @list[rest.size] == Gap { ..gap, area: middle }
-  prove southern.is_empty() or @list[rest.size + 1] == Gap { ..gap, area: southern }
-  prove northern.is_empty() or @list[@list.size - 1] == Gap { ..gap, area: northern }
-  prove is_covered(old @list, @list)
-  prove is_covered(@list, old @list)
-}
-
-// Says that each cell of some gaps is in one of the others, and that the two are of the same kind.
-spec fn is_covered(gaps: [Gap], others: [Gap]) -> Bool {
-  every gap in gaps {
-    every cell: Point {
-      if gap.area.has(cell) {
-        any other in others { other.area.has(cell) and other.kind == gap.kind }
-      }
-    }
-  }
-}
-
-// Takes an area's cells out of some gaps. What's left of each one keeps its request.
-fn cut_out(edit gaps: List<Gap>, hole: Area) {
-  proved require are_apart(gaps) and every gap in gaps { not gap.area.is_empty() }
-  claim are_apart(gaps) and is_cut(gaps, old gaps, hole)
-  claim every gap in gaps { not gap.area.overlaps(hole) }
-
-  for index in reverse 0..gaps.size {
-    invariant are_apart(gaps) and is_cut(gaps, old gaps, hole)
-
-    if gaps[index].area.within(hole).is_empty() { continue }
-    gap = gaps.remove(index)
-    for strip in gap.area.without(hole) {
-      if not strip.is_empty() { gaps.push(Gap { ..gap, area: strip }) }
-    }
-  }
-}
-
-// Says that each gap is a piece of an earlier one, and that only cells of the hole have been lost.
-spec fn is_cut(gaps: [Gap], before: [Gap], hole: Area) -> Bool {
-  (every gap in gaps {
-    not gap.area.is_empty()
-      and any whole in before { whole.area.encloses(gap.area) and whole.kind == gap.kind }
-  })
-    and every cell: Point {
-      if is_in_gap(before, cell) and not hole.has(cell) { is_in_gap(gaps, cell) }
-    }
-}
-
-spec fn is_in_gap(gaps: [Gap], cell: Point) -> Bool {
-  any gap in gaps { gap.area.has(cell) }
-}
-
-pub data Offer { level: Level, strip: Area, priority: (Int, Int, Int) }
-
-// Returns whichever is most urgent of `rival` and the strips that could be requested next.
-pub fn Gaps.best_offer(self, course: Course, rival: Offer?) -> Offer? {
-  claim result == rival
-    or result is some(offer)
-      and offer.level == @level
-      and @is_offer(offer.strip)
-      and offer.priority == course.rank(@level, offer.strip)
-  claim if rival is some(offer) { is_as_urgent(result, offer.priority) }
-  claim every strip: Area {
-    if @is_offer(strip) { is_as_urgent(result, course.rank(@level, strip)) }
-  }
-
-  var best = rival
-  for at, gap in @list {
-    invariant every earlier in @list[..at] {
-      if earlier.is_missing() { is_as_urgent(best, course.rank(@level, earlier.area)) }
-    }
-
-    if gap.is_missing() { consider(edit best, course, @level, gap.area) }
-  }
-
-  if not @has_unrequested() { return best }
-  if @requested.is_empty() {
-    consider(edit best, course, @level, @window)
-    return best
-  }
-
-  borders = @window.borders(@requested)
-  for at, strip in borders {
-    invariant every gap in @list {
-      if gap.is_missing() { is_as_urgent(best, course.rank(@level, gap.area)) }
-    }
-
-    invariant every earlier in borders[..at] {
-      if not earlier.is_empty() { is_as_urgent(best, course.rank(@level, earlier)) }
-    }
-
-    if not strip.is_empty() { consider(edit best, course, @level, strip) }
-  }
-
-  best
-}
-
-inline fn consider(edit best: Offer?, course: Course, level: Level, strip: Area) {
-  priority = course.priority(level, strip)
-  if best is some(offer) and offer.priority <= priority { return }
-  best = Offer { level, strip, priority }
-}
-
-pub spec fn is_as_urgent(best: Offer?, priority: (Int, Int, Int)) -> Bool {
-  best is some(offer) and offer.priority <= priority
-}
-
-// Makes sure that a cell that needs a request is in one of the offers. If it's in a corner, the
-// western or eastern edge becomes a gap, and then the southern or northern strip has the corner.
-pub fn Gaps.put_on_offer(edit self, cell: Point) {
-  claim @window == old @window
-  claim every other: Point { @status(other) == (old self).status(other) }
-  claim if @status(cell) is :missing { @is_on_offer(cell) }
-
-  if @requested.south <= cell.y < @requested.north { return }
-  if @requested.west <= cell.x < @requested.east { return }
-  if @requested.is_empty() or not @window.has(cell) { return }
-  [western, eastern, _, _] = @window.borders(@requested)
-  edge = if cell.x < @requested.west { western } else { eastern }
-  @list.push(Gap { area: edge, kind: :new })
-  @requested = @requested.joined(edge)
 }
 
 // Makes a request for a strip that's on offer.
@@ -524,53 +291,6 @@ pub fn Gaps.retry(edit self, request: Request) {
   })
 
   @merge_outer_gaps()
-}
-
-// Cuts the gaps that were given up and lie around the rest of `requested` into at most four.
-// Otherwise each move would add more for as long as reads fail. New ground is kept out of them, so
-// that a place that can't be read doesn't hold it up.
-fn Gaps.merge_outer_gaps(edit self) {
-  claim @is_regrouped(old self)
-
-  outer = @requested
-  while @remove_edge() { decreases @list.size }
-
-  @widen(outer)
-}
-
-// Takes a gap that was given up off an edge of `requested`, or returns false if there's none.
-fn Gaps.remove_edge(edit self) -> Bool {
-  claim @window == old @window and (old @requested).encloses(@requested)
-  claim @list.size == old @list.size - Int(result)
-  claim every cell: Point { @status(cell) == (old self).status(cell) }
-
-  claim every cell: Point { is_in_new_gap(@list, cell) == is_in_new_gap(old @list, cell) }
-
-  for index, gap in @list {
-    if gap.is_given_up() and @requested.without_edge(gap.area) is some(rest) {
-      @requested = rest
-      _ = @list.remove(index)
-      return true
-    }
-  }
-
-  false
-}
-
-// Makes `requested` a larger area, whose extra cells become gaps that were given up.
-fn Gaps.widen(edit self, outer: Area) {
-  proved require @window.encloses(outer) and outer.encloses(@requested)
-  claim @window == old @window
-  claim every cell: Point { @status(cell) == (old self).status(cell) }
-
-  claim @requested == outer
-  claim every cell: Point { is_in_new_gap(@list, cell) == is_in_new_gap(old @list, cell) }
-
-  for strip in outer.without(@requested) {
-    if not strip.is_empty() { @list.push(Gap { area: strip, kind: :given_up }) }
-  }
-
-  @requested = outer
 }
 
 fn Gaps.find(self, request: Request) -> Size? {
