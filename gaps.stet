@@ -283,14 +283,7 @@ pub fn Gaps.retry(edit self, request: Request) {
     if gap.is_waiting_for(request) or is_hole { gap.kind = kind }
   }
 
-  // Its pieces go back together. Stale strips are seldom outer ones, so they merge where they
-  // touch.
-  @merge(gap => {
-    is_neighbor = kind is :stale_given_up and gap.kind == kind and gap.area.touches(request.area)
-    gap.is_given_up() and (request.area.encloses(gap.area) or is_neighbor)
-  })
-
-  @merge_outer_gaps()
+  @merge_given_up(request.area, kind)
 }
 
 fn Gaps.find(self, request: Request) -> Size? {

@@ -22,18 +22,36 @@ fn stale_strips(cells: Area, gaps: [Gap]) -> List<Area> {
   if cells.is_empty() { return [] }
   missing = gaps.filter(gap => gap.area.overlaps(cells) and gap.is_missing())
   if missing.is_empty() { return [cells] }
-  var rng = random.new(missing.size)
-  hole = missing[rng.below(missing.size)]
-  [west, east, south, north] = cells.without(hole.area)
 
-  // allow(deep-input): as in quicksort, a random cut keeps this shallow however the gaps lie.
-  parts = stale_strips(west, missing)
+  // It's quicker to replace stale strips than to fill in around them. But if they fill the area
+  // already, they're left as they are, so that marking it twice changes nothing.
+  if missing.all(gap => gap.kind is :stale) and not is_filled(cells, missing) { return [cells] }
+
+  [west, east, south, north] = cells.without(missing[pivot(missing.size)].area)
+
+  // allow(deep-input): the choice of pivot keeps this shallow however the gaps lie.
+  stale_strips(west, missing)
     + stale_strips(east, missing)
     + stale_strips(south, missing)
     + stale_strips(north, missing)
+}
 
-  // It's quicker to replace stale strips than to fill in around them.
-  if not parts.is_empty() and missing.all(gap => gap.kind is :stale) { [cells] } else { parts }
+// Says whether some gaps have all of an area's cells. They never overlap, so it's enough to count.
+fn is_filled(cells: Area, gaps: [Gap]) -> Bool {
+  gaps.sum(gap => gap.area.within(cells).cell_count()) == cells.cell_count()
+}
+
+// Chooses which of `count` gaps to cut an area around. Gaps are often listed in order along a line,
+// so taking the first would recurse once for each. As in quicksort, a random one avoids that.
+//
+// The count is the seed because it changes from one cut to the next, and yet the same calls always
+// lead to the same requests. Another seed would be as correct, but would cut them differently.
+fn pivot(count: Size) -> Size {
+  require count > 0
+  claim result < count
+
+  var rng = random.new(count)
+  rng.below(count)
 }
 
 spec fn is_in_strip(strips: [Area], cell: Point) -> Bool {
@@ -144,6 +162,22 @@ spec fn is_covered(gaps: [Gap], others: [Gap]) -> Bool {
   }
 }
 
+// Merges a strip that has just been given up as `kind`, so that failed reads don't pile up strips.
+//
+// Its own pieces always go back together. Beyond that, new ground comes in at the window's edges,
+// so it's merged from the outside in. That would miss most stale ground, which can be anywhere, so
+// stale strips are also merged where they touch.
+fn Gaps.merge_given_up(edit self, strip: Area, kind: Kind) {
+  claim @is_regrouped(old self)
+
+  @merge(gap => {
+    is_piece = gap.is_given_up() and strip.encloses(gap.area)
+    is_piece or kind is :stale_given_up and gap.kind is :stale_given_up and gap.area.touches(strip)
+  })
+
+  @merge_outer_gaps()
+}
+
 // Cuts the gaps that were given up and lie around the rest of `requested` into at most four.
 // Otherwise each move would add more for as long as reads fail. New ground is kept out of them, so
 // that a place that can't be read doesn't hold it up.
@@ -175,7 +209,9 @@ fn Gaps.remove_edge(edit self) -> Bool {
   false
 }
 
-// Makes `requested` a larger area, whose extra cells become gaps that were given up.
+// Makes `requested` a larger area, whose extra cells become gaps that were given up. None of those
+// counts as stale, since each may take in both stale and other ground, and as an outer gap it will
+// be merged again without that.
 fn Gaps.widen(edit self, outer: Area) {
   proved require @window.encloses(outer) and outer.encloses(@requested)
   claim @window == old @window
