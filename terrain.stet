@@ -3,7 +3,7 @@
 
 pub module
 
-part resurvey, stale
+part resurvey, saving, stale
 
 import ./area
 import ./course { Course }
@@ -189,31 +189,12 @@ pub fn Terrain.move_to<E>(edit self, position: Point, save: fn([Correction]) fai
 
   next = @course.moved_to(position)
   if next.centre != @course.centre {
-    leaving = @corrections_leaving(next.centre)
+    leaving = @corrections_due(:move(next.centre))
     if not leaving.is_empty() { save(leaving) }
     place_windows(edit @rings, @map, next.centre, @side)
   }
 
   @course = next
-}
-
-fn Terrain.corrections_leaving(self, centre: Point) -> List<Correction> {
-  claim every it: Correction { result.count_of(it) == Int(@is_leaving(it, centre)) }
-
-  var corrections = List<Correction>()
-  for level, ring in @rings {
-    invariant every it: Correction {
-      corrections.count_of(it) == Int(it.level < level and @is_leaving(it, centre))
-    }
-
-    ring.list_leaving(placement.window(@map, centre, @side, level), edit corrections)
-  }
-
-  corrections
-}
-
-spec fn Terrain.is_leaving(self, it: Correction, centre: Point) -> Bool {
-  @holds(it) and not placement.window(@map, centre, @side, it.level).has(it.cell)
 }
 
 fn place_windows(edit rings: [Ring], map: Area, centre: Point, side: Side) {
@@ -404,7 +385,7 @@ pub fn Terrain.mark_stale<E>(edit self, ground: Area, save: fn([Correction]) fai
   // A coarse cell can reach over the map's edge.
   stale = ground.within(@map)
   if stale.is_empty() { return }
-  corrections = @corrections_for(ground)
+  corrections = @corrections_due(:stale(ground))
   if not corrections.is_empty() { save(corrections) }
   for level in 0..@rings.size {
     invariant every done in 0..level { @is_marked_stale(old self, ground, done) }
@@ -414,25 +395,6 @@ pub fn Terrain.mark_stale<E>(edit self, ground: Area, save: fn([Correction]) fai
     @rings[level].mark_saved(@cells_to_save(ground, level))
     @rings[level].mark_stale(stale.at_level(level))
   }
-}
-
-fn Terrain.corrections_for(self, ground: Area) -> List<Correction> {
-  proved require ground.overlaps(@map)
-  claim every it: Correction {
-    result.count_of(it) == Int(@holds(it) and @hands_back(ground, it.level, it.cell))
-  }
-
-  var corrections = List<Correction>()
-  for level, ring in @rings {
-    invariant every it: Correction {
-      corrections.count_of(it)
-        == Int(it.level < level and @holds(it) and @hands_back(ground, it.level, it.cell))
-    }
-
-    ring.list_corrections(@cells_to_save(ground, level), edit corrections)
-  }
-
-  corrections
 }
 
 // Returns the cells of a level's window whose corrections a stale area hands back.
@@ -663,22 +625,7 @@ pub fn Terrain.flush<E>(edit self, save: fn([Correction]) fails E) fails E {
     }
   }
 
-  corrections = @corrections()
+  corrections = @corrections_due(:flush)
   if not corrections.is_empty() { save(corrections) }
   for edit ring in @rings { ring.mark_saved(ring.area()) }
-}
-
-fn Terrain.corrections(self) -> List<Correction> {
-  claim every it: Correction { result.count_of(it) == Int(@holds(it)) }
-
-  var corrections = List<Correction>()
-  for level, ring in @rings {
-    invariant every it: Correction {
-      corrections.count_of(it) == Int(it.level < level and @holds(it))
-    }
-
-    ring.list_corrections(ring.area(), edit corrections)
-  }
-
-  corrections
 }
