@@ -1,6 +1,58 @@
-// What correcting an area does, and when it's refused. This file is only here for the claims.
+// Corrects an area on every level, or says why it can't. The specs that this is checked against
+// follow the code.
 
 part of terrain
+
+// Returns the first reason why an area can't be corrected with this many heights, if there is one.
+fn Terrain.refusal(self, ground: Area, given: Size) -> Problem? {
+  claim @is_verdict(ground, given, result)
+
+  if ground.is_empty() { return :empty_area }
+  if not @map.encloses(ground) { return :off_map }
+  levels = if @rule is none { 1 } else { @levels() }
+
+  for level in 0..levels {
+    cells = @footprint(ground, level)
+    prove @can_reach(ground, level) == @window(level).encloses(cells) by {
+      prove @needs(ground, level, cells.south_west())
+      prove @needs(ground, level, Point { x: cells.east - 1, y: cells.north - 1 })
+    }
+
+    if not @window(level).encloses(cells) { return :out_of_reach }
+  }
+
+  // An area that's out of reach may have too many cells to count.
+  if given != ground.cell_count() { return :wrong_area_size(ground.cell_count(), given) }
+  for level in 0..levels {
+    prove @has_received(ground, level)
+      == @rings[level].gaps.is_all_loaded(@footprint(ground, level))
+    if not @rings[level].gaps.is_all_loaded(@footprint(ground, level)) { return :not_arrived }
+  }
+
+  none
+}
+
+// Corrects an area that wasn't refused. With a rule, it then makes the coarser cells over it again.
+fn Terrain.resurvey(edit self, ground: Area, heights: [i32]) {
+  proved require @is_verdict(ground, heights.size, none)
+  claim every level in 0..@levels() { @is_resurveyed(old self, ground, heights, level) }
+
+  @rings[0].correct_area(ground, heights)
+  rule = @rule else return
+  for level in 1..@rings.size {
+    invariant every done in 0..level { @is_resurveyed(old self, ground, heights, done) }
+    invariant every rest in level..@levels() { @rings[rest] == (old @rings)[rest] }
+
+    cells = ground.at_level(level)
+    proof area.levels_add_up(@map, level - 1)
+    proof area.stays_enclosed(@map, ground, level)
+    prove (old self).has_received(ground, level - 1) and (old self).has_received(ground, level)
+    prove @rings[level].has_all(cells)
+    prove @rings[level - 1].has_all(cells.under(@map.at_level(level - 1)))
+    made = @rings[level - 1].coarser_heights(rule, cells, @map.at_level(level - 1))
+    @rings[level].correct_area(cells, made)
+  }
+}
 
 // Says whether correcting an area makes this cell a correction.
 internal spec fn Terrain.changes(self, ground: Area, level: Level, cell: Point) -> Bool {

@@ -1,6 +1,33 @@
-// What marking an area stale does. This file is only here for the claims.
+// Marks an area stale on a level, and says whose corrections that hands back. The specs that
+// this is checked against follow the code.
 
 part of terrain
+
+// Makes a level's cells over some ground missing, once the corrections that were due are saved.
+fn Terrain.mark_level_stale(edit self, ground: Area, level: Level) {
+  proved require level < @levels() and ground.overlaps(@map)
+  claim @is_marked_stale(old self, ground, level)
+  claim every other, ring in @rings { other == level or ring == (old @rings)[other] }
+
+  proof covering_cells(self, ground, level)
+  @rings[level].mark_saved(@cells_to_save(ground, level))
+
+  // A coarse cell can reach over the map's edge.
+  @rings[level].mark_stale(ground.within(@map).at_level(level))
+}
+
+// Returns the cells of a level's window whose corrections a stale area hands back.
+fn Terrain.cells_to_save(self, ground: Area, level: Level) -> Area {
+  proved require level < @levels() and ground.overlaps(@map)
+  claim @window(level).encloses(result)
+  claim every cell: Point {
+    result.has(cell) == (@window(level).has(cell) and @hands_back(ground, level, cell))
+  }
+
+  proof covering_cells(self, ground, level)
+  proof if level + 1 < @levels() { covering_cells(self, ground, level + 1) }
+  @footprint(ground.within(@map), level).within(@window(level))
+}
 
 // Says whether a cell covers any ground that's both in an area and on the map.
 internal spec fn Terrain.covers(self, ground: Area, level: Level, cell: Point) -> Bool {

@@ -3,7 +3,8 @@
 
 pub module
 
-part resurvey, saving, stale
+// This file has the public calls and what they promise. Their workings are in these parts.
+part footprint, resurvey, saving, stale, windows
 
 import ./area
 import ./course { Course }
@@ -142,8 +143,6 @@ pub fn Terrain.new(
 
 pub fn Terrain.position(self) -> Point { @course.position }
 
-internal spec fn Terrain.centre(self) -> Point { @course.centre }
-
 pub fn Terrain.levels(self) -> LevelCount { @rings.size }
 
 // Returns the cells that a level's window covers, whether or not they're loaded.
@@ -151,21 +150,6 @@ pub fn Terrain.window(self, level: Level) -> Area {
   require level < @levels()
 
   @rings[level].area()
-}
-
-// What one of a level's cells holds or is waiting for. The claims below are written in these terms.
-pub spec fn Terrain.state(self, level: Level, cell: Point) -> State {
-  if level < @levels() { @rings[level].state(cell) } else { :outside }
-}
-
-// Says whether a correction is here and hasn't been saved.
-pub spec fn Terrain.holds(self, correction: Correction) -> Bool {
-  @state(correction.level, correction.cell) == :corrected(correction.height)
-}
-
-// Says whether it's too late for `next_request` to return this one.
-pub spec fn Terrain.is_past(self, request: Request) -> Bool {
-  request.level < @levels() and @rings[request.level].gaps.is_past(request)
 }
 
 // Follows the vehicle to a position, which may be any distance away, or off the map.
@@ -195,21 +179,6 @@ pub fn Terrain.move_to<E>(edit self, position: Point, save: fn([Correction]) fai
   }
 
   @course = next
-}
-
-fn place_windows(edit rings: [Ring], map: Area, centre: Point, side: Side) {
-  require not map.is_empty(), rings.size <= 32
-  claim every level, ring in rings {
-    ring.is_moved((old rings)[level], placement.window(map, centre, side, level))
-  }
-
-  for level, edit ring in rings {
-    invariant every finer in 0..level {
-      rings[finer].is_moved((old rings)[finer], placement.window(map, centre, side, finer))
-    }
-
-    ring.move_to(placement.window(map, centre, side, level))
-  }
 }
 
 // Returns the most urgent strip to read, or none if every missing strip has been requested. Strips
@@ -248,50 +217,6 @@ pub fn Terrain.next_request(edit self) -> Request? {
   for level, edit ring in @rings { ring.put_on_offer(@course.position.at_level(level)) }
   chosen = try @most_urgent()
   @rings[chosen.level].request(chosen.strip)
-}
-
-fn Terrain.most_urgent(self) -> Offer? {
-  claim every level in 0..@levels() { @is_best_of(result, level) }
-  claim @is_offered(result)
-  claim every level in 0..@levels() {
-    if result is none {
-      every cell: Point { @rings[level].gaps.status(cell) is not :missing }
-    }
-  } by {
-    if result is none { gaps.missing_cells_bring_offers(@rings[level].gaps) }
-  }
-
-  claim every level in 0..@levels() {
-    if @rings[level].gaps.is_on_offer(@position().at_level(level)) {
-      result is some(offer) and offer.strip.has(@position().at_level(offer.level))
-    }
-  }
-
-  var best: Offer? = none
-  for level, ring in @rings {
-    invariant @is_offered(best)
-    invariant every finer in 0..level { @is_best_of(best, finer) }
-
-    best = ring.gaps.best_offer(@course, best)
-  }
-
-  best
-}
-
-spec fn Terrain.is_offered(self, best: Offer?) -> Bool {
-  if best is some(offer) {
-    offer.level < @levels()
-      and @rings[offer.level].gaps.is_offer(offer.strip)
-      and offer.priority == @course.rank(offer.level, offer.strip)
-  } else {
-    true
-  }
-}
-
-spec fn Terrain.is_best_of(self, best: Offer?, level: Level) -> Bool {
-  every strip: Area {
-    if @rings[level].gaps.is_offer(strip) { gaps.is_as_urgent(best, @course.rank(level, strip)) }
-  }
 }
 
 // Takes the heights for a request, in rows from south to north that each run from west to east.
@@ -382,34 +307,15 @@ pub fn Terrain.mark_stale<E>(edit self, ground: Area, save: fn([Correction]) fai
     every level in 0..@levels() { @is_marked_stale(old self, ground, level) }
   }
 
-  // A coarse cell can reach over the map's edge.
-  stale = ground.within(@map)
-  if stale.is_empty() { return }
+  if not ground.overlaps(@map) { return }
   corrections = @corrections_due(:stale(ground))
   if not corrections.is_empty() { save(corrections) }
   for level in 0..@rings.size {
     invariant every done in 0..level { @is_marked_stale(old self, ground, done) }
     invariant every rest in level..@levels() { @rings[rest] == (old @rings)[rest] }
 
-    proof covering_cells(old self, ground, level)
-    @rings[level].mark_saved(@cells_to_save(ground, level))
-    @rings[level].mark_stale(stale.at_level(level))
+    @mark_level_stale(ground, level)
   }
-}
-
-// Returns the cells of a level's window whose corrections a stale area hands back.
-fn Terrain.cells_to_save(self, ground: Area, level: Level) -> Area {
-  proved require level < @levels() and ground.overlaps(@map)
-  claim @window(level).encloses(result)
-  claim every cell: Point {
-    result.has(cell) == (@window(level).has(cell) and @hands_back(ground, level, cell))
-  }
-
-  proof covering_cells(self, ground, level)
-  proof if level + 1 < @levels() { covering_cells(self, ground, level + 1) }
-  stale = ground.within(@map)
-  cells = if @rule is none { stale.at_level(level) } else { @needed(stale, level) }
-  cells.within(@window(level))
 }
 
 // Says whether every cell of every window is loaded.
@@ -441,10 +347,6 @@ pub fn Terrain.height_at(self, point: Point) -> Sample? {
   none
 }
 
-spec fn Terrain.loaded_at(self, point: Point, level: Level) -> i32? {
-  @state(level, point.at_level(level)).height()
-}
-
 // Returns the cells that cover an area, from the finest level that has all of them loaded. It's
 // none if no level does, or if the area is empty or reaches off the map.
 pub fn Terrain.patch(self, ground: Area) -> Patch? {
@@ -467,20 +369,6 @@ pub fn Terrain.patch_at_level(self, ground: Area, level: Level) -> Patch? {
 
   if ground.is_empty() or not @map.encloses(ground) { return none }
   @rings[level].patch(ground.at_level(level))
-}
-
-// Says whether some ground is on the map, and all of it is loaded on a level.
-spec fn Terrain.has_all(self, ground: Area, level: Level) -> Bool {
-  not ground.is_empty() and @map.encloses(ground) and @rings[level].has_all(ground.at_level(level))
-}
-
-// Says that a patch's views have each cell that covers some ground once, with that cell's height.
-spec fn Terrain.is_patch_of(self, patch: Patch, ground: Area) -> Bool {
-  patch.level < @levels()
-    and @has_all(ground, patch.level)
-    and patch.area == ground.at_level(patch.level)
-    and patch.is_tiled()
-    and @rings[patch.level].is_shown_by(patch)
 }
 
 // Changes the height of the cell that has a point in it. Queries see the change at once, and it's
@@ -547,62 +435,7 @@ pub fn Terrain.correct_area(edit self, ground: Area, heights: [i32]) fails Probl
   }
 
   if @refusal(ground, heights.size) is some(problem) { fail problem }
-  @rings[0].correct_area(ground, heights)
-  rule = @rule else return
-  for level in 1..@rings.size {
-    invariant every done in 0..level { @is_resurveyed(old self, ground, heights, done) }
-    invariant every rest in level..@levels() { @rings[rest] == (old @rings)[rest] }
-
-    cells = ground.at_level(level)
-    proof area.levels_add_up(@map, level - 1)
-    proof area.stays_enclosed(@map, ground, level)
-    prove (old self).has_received(ground, level - 1) and (old self).has_received(ground, level)
-    prove @rings[level].has_all(cells)
-    prove @rings[level - 1].has_all(cells.under(@map.at_level(level - 1)))
-    made = @rings[level - 1].coarser_heights(rule, cells, @map.at_level(level - 1))
-    @rings[level].correct_area(cells, made)
-  }
-}
-
-// Returns the first reason why an area can't be corrected with this many heights, if there is one.
-fn Terrain.refusal(self, ground: Area, given: Size) -> Problem? {
-  claim @is_verdict(ground, given, result)
-
-  if ground.is_empty() { return :empty_area }
-  if not @map.encloses(ground) { return :off_map }
-  levels = if @rule is none { 1 } else { @levels() }
-
-  for level in 0..levels {
-    cells = @needed(ground, level)
-    prove @can_reach(ground, level) == @window(level).encloses(cells) by {
-      prove @needs(ground, level, cells.south_west())
-      prove @needs(ground, level, Point { x: cells.east - 1, y: cells.north - 1 })
-    }
-
-    if not @window(level).encloses(cells) { return :out_of_reach }
-  }
-
-  // An area that's out of reach may have too many cells to count.
-  if given != ground.cell_count() { return :wrong_area_size(ground.cell_count(), given) }
-  for level in 0..levels {
-    prove @has_received(ground, level) == @rings[level].gaps.is_all_loaded(@needed(ground, level))
-    if not @rings[level].gaps.is_all_loaded(@needed(ground, level)) { return :not_arrived }
-  }
-
-  none
-}
-
-// Returns the cells of a level that correcting an area changes, or makes the next level's from.
-fn Terrain.needed(self, ground: Area, level: Level) -> Area {
-  require level < @levels(), level == 0 or @rule is not none
-  require not ground.is_empty(), @map.encloses(ground)
-  claim not result.is_empty()
-  claim every cell: Point { result.has(cell) == @needs(ground, level, cell) }
-
-  if @rule is none or level + 1 == @levels() { return ground.at_level(level) }
-  proof area.levels_add_up(ground, level)
-  proof area.stays_enclosed(@map, ground, level)
-  ground.at_level(level + 1).under(@map.at_level(level))
+  @resurvey(ground, heights)
 }
 
 // Counts the corrected cells that haven't been saved.
@@ -628,4 +461,39 @@ pub fn Terrain.flush<E>(edit self, save: fn([Correction]) fails E) fails E {
   corrections = @corrections_due(:flush)
   if not corrections.is_empty() { save(corrections) }
   for edit ring in @rings { ring.mark_saved(ring.area()) }
+}
+
+// What one of a level's cells holds or is waiting for. The claims above are written in these terms.
+pub spec fn Terrain.state(self, level: Level, cell: Point) -> State {
+  if level < @levels() { @rings[level].state(cell) } else { :outside }
+}
+
+// Says whether a correction is here and hasn't been saved.
+pub spec fn Terrain.holds(self, correction: Correction) -> Bool {
+  @state(correction.level, correction.cell) == :corrected(correction.height)
+}
+
+// Says whether it's too late for `next_request` to return this one.
+pub spec fn Terrain.is_past(self, request: Request) -> Bool {
+  request.level < @levels() and @rings[request.level].gaps.is_past(request)
+}
+
+internal spec fn Terrain.centre(self) -> Point { @course.centre }
+
+spec fn Terrain.loaded_at(self, point: Point, level: Level) -> i32? {
+  @state(level, point.at_level(level)).height()
+}
+
+// Says whether some ground is on the map, and all of it is loaded on a level.
+spec fn Terrain.has_all(self, ground: Area, level: Level) -> Bool {
+  not ground.is_empty() and @map.encloses(ground) and @rings[level].has_all(ground.at_level(level))
+}
+
+// Says that a patch's views have each cell that covers some ground once, with that cell's height.
+spec fn Terrain.is_patch_of(self, patch: Patch, ground: Area) -> Bool {
+  patch.level < @levels()
+    and @has_all(ground, patch.level)
+    and patch.area == ground.at_level(patch.level)
+    and patch.is_tiled()
+    and @rings[patch.level].is_shown_by(patch)
 }
