@@ -145,10 +145,6 @@ pub fn Gaps.is_all_loaded(self, cells: Area) -> Bool {
 pub fn Gaps.move_to(edit self, window: Area) {
   claim @window == window
   claim every cell: Point {
-    @is_loaded(cell) == ((old self).is_loaded(cell) and window.has(cell))
-  }
-
-  claim every cell: Point {
     spec was = (old self).status(cell)
     @status(cell)
       == if not window.has(cell) { :outside } else if was is :outside { :missing } else { was }
@@ -206,7 +202,6 @@ pub fn Gaps.request(edit self, strip: Area) -> Request {
   proved require @is_offer(strip)
   claim result.level == @level and result.area == strip and @window == old @window
   claim @is_past(result) and not (old self).is_past(result)
-  claim every cell: Point { @is_loaded(cell) == (old self).is_loaded(cell) }
   claim every cell: Point {
     if strip.has(cell) {
       (old self).status(cell) is :missing and @status(cell) == :asked(result)
@@ -241,16 +236,6 @@ pub fn Gaps.request(edit self, strip: Area) -> Request {
 // Removes one of the gaps that are waiting for a request and returns it, unless there are no more.
 pub fn Gaps.close(edit self, request: Request) -> Area? {
   claim if result is some(area) { request.area.encloses(area) } else { identical(self, old self) }
-  claim if result is some(area) {
-    every cell: Point {
-      if area.has(cell) {
-        not (old self).is_loaded(cell)
-      } else {
-        @is_loaded(cell) == (old self).is_loaded(cell)
-      }
-    }
-  }
-
   claim every cell: Point {
     if result is some(area) and area.has(cell) {
       (old self).status(cell) == :asked(request) and @status(cell) is :loaded
@@ -269,7 +254,6 @@ pub fn Gaps.close(edit self, request: Request) -> Area? {
 
 // Gives up on a request, so that what's left of its strip is offered again.
 pub fn Gaps.retry(edit self, request: Request) {
-  claim every cell: Point { @is_loaded(cell) == (old self).is_loaded(cell) }
   claim every cell: Point {
     spec was = (old self).status(cell)
     @status(cell) == if was == :asked(request) { :missing } else { was }

@@ -3,26 +3,12 @@
 part agreement
 
 import ./area { Area, Level, Point }
-import ./course { Course }
 import ./layout { Side }
 import ./placement { window }
 import ./ring { height_of }
 import ./terrain { Correction, Request, Rule, Terrain, covering_cells, covers_points }
 
-// Ground that a window covers is also covered by the next coarser one.
-pub proof fn windows_nest(map: Area, centre: Point, side: Side, level: Level, point: Point) {
-  require map.has(point), level < 31
-  require window(map, centre, side, level).has(point.at_level(level))
-  claim window(map, centre, side, level + 1).has(point.at_level(level + 1))
-}
-
-// With the settings that Terrain.new accepts, the finest window has the vehicle in it.
-pub proof fn vehicle_is_inside(map: Area, course: Course, side: Side) {
-  require map.has(course.position), 2 * (course.lead + course.slack) < side
-  claim window(map, course.centre, side, 0).has(course.position)
-}
-
-// Those two hold of every Terrain's own windows, whatever has been done to it.
+// These two hold of every Terrain's own windows, whatever has been done to it.
 pub proof fn vehicle_is_in_every_window(terrain: Terrain) {
   require terrain.map.has(terrain.position())
   claim every level in 0..terrain.levels() {
@@ -36,6 +22,13 @@ pub proof fn each_window_is_in_the_next(terrain: Terrain, level: Level, point: P
   claim terrain.window(level + 1).has(point.at_level(level + 1))
 
   windows_nest(terrain.map, terrain.centre(), terrain.side, level, point)
+}
+
+// This is only here because the proof of `each_window_is_in_the_next` needs it.
+pub proof fn windows_nest(map: Area, centre: Point, side: Side, level: Level, point: Point) {
+  require map.has(point), level < 31
+  require window(map, centre, side, level).has(point.at_level(level))
+  claim window(map, centre, side, level + 1).has(point.at_level(level + 1))
 }
 
 pub data SaveFailed {}

@@ -135,11 +135,6 @@ pub spec fn Ring.is_shown_by(self, patch: Patch) -> Bool {
 pub fn Ring.move_to(edit self, area: Area) {
   claim @heights == old @heights and @is_moved(old self, area)
 
-  // A cell that stays keeps its height, and one that's new to the window has none.
-  claim every cell: Point {
-    @get(cell) == if area.has(cell) { (old self).get(cell) } else { none }
-  }
-
   if area == @area() { return }
   unmark_outside(edit @corrected, @layout, area)
   @layout = Layout(@layout.side, area)
@@ -206,13 +201,6 @@ pub fn Ring.load(edit self, request: Request, heights: [i32]) {
   require heights.size == request.area.cell_count()
 
   // An answer never changes a loaded height, and each one that it adds goes to its own cell.
-  claim every cell: Point {
-    @get(cell) == (old self).get(cell)
-      or (old self).get(cell) is none
-        and request.area.has(cell)
-        and @get(cell) == height_of(cell, request.area, heights)
-  }
-
   claim every cell: Point {
     spec was = (old self).state(cell)
     @state(cell)
@@ -310,11 +298,7 @@ inline fn prefetch_later_row(heights: [i32], start: Size, end: Size, side: Side)
 
 // Changes a cell's height, or returns false if the cell isn't loaded.
 pub fn Ring.correct(edit self, cell: Point, height: i32) -> Bool {
-  claim result == ((old self).get(cell) is not none)
-  claim every other: Point {
-    @get(other) == if result and other == cell { some(height) } else { (old self).get(other) }
-  }
-
+  claim result == ((old self).state(cell).height() is not none)
   claim every other: Point {
     @state(other)
       == if result and other == cell { :corrected(height) } else { (old self).state(other) }
