@@ -2,6 +2,7 @@
 # A user's release proves some of the package's claims again, without its saved proofs, and which ones
 # depends on the program. So the package's own proofs don't show that its users can release.
 set -eu
+. test/examples.sh
 package=$PWD
 work=$(mktemp -d)
 trap 'rm -rf "$work"' EXIT
@@ -18,9 +19,8 @@ quietly stet new "$work/user" tool empty
 cd "$work/user"
 quietly stet add "$package" mine/terrain
 
-for number in $(seq "$(grep -c '^```stet' "$package/README.md")"); do
-  awk -v wanted="$number" '/^```/ { inside = /stet/ && ++seen == wanted; next } inside' \
-    "$package/README.md" | release "README.md's example $number"
+for number in $(seq "$(example_count)"); do
+  example "$number" | release "README.md's example $number"
 done
 
 # Releases a program that makes the windows with a rule, and then only makes some calls.
