@@ -1,11 +1,31 @@
 # terrain
 
-Keeps the ground heights around a moving vehicle, out of a height map that's too large for memory.
-It holds nested square windows, each twice as coarse as the last, in arrays that wrap in both
-directions. A move asks only for the strips that it uncovers, and never shifts a stored cell. The
-package does no input or output: you read the strips, and you save the corrections.
+This package keeps the ground heights around a moving vehicle, out of a height map that's too large for
+memory. It was written for a mine, where the survey office has the whole map, and a vehicle's computer
+can only hold the part that's near it. Below, *the office* means whatever keeps your whole map.
 
-Add it with `stet add path/to/terrain mine/terrain`.
+The map is a grid of cells, each with a height, and it comes in several *levels* of detail. Level 0 is
+the finest, and each level's cells are twice as wide as those of the one before. A `Terrain` holds a
+square *window* of each level around the vehicle. They all have the same number of cells along a *side*,
+so the coarser ones reach further, and a query is answered from the finest one that has the place loaded.
+
+When the vehicle moves, the Terrain requests only the rectangular *strips* that its windows uncover. Its
+arrays wrap in both directions, so it never shifts a stored cell. You can also *correct* heights, and it
+hands the corrections back as they leave a window. It does no input or output itself: you read the
+strips from the office, and you save the corrections there.
+
+## Getting started
+
+Make a program, and add the package to it:
+
+```sh
+stet new survey tool empty
+cd survey
+stet add path/to/terrain mine/terrain
+```
+
+Put this in src/main.stet, and run it with `stet run`. It loads the ground around the vehicle, corrects
+the height under it, drives 500 cells east, and asks for the height where it started.
 
 ```stet
 import mine/terrain { Area, Correction, Point, Request, Terrain }
@@ -48,12 +68,109 @@ fn main() {
 }
 ```
 
-demo/main.stet drives across a pit, draws the levels and reads an area through its views.
+It prints two lines:
+
+```text
+save 411750 at 1000, 1000
+412000 from level 3
+```
+
+The correction was saved as it left level 0's window. By the end of the drive, level 3 is the finest that
+still reaches the start. It shows the old height, since only level 0 was corrected.
+[Correcting a scan](#correcting-a-scan) shows how to correct every level.
+
+For a longer example, demo/main.stet drives across a pit, draws the levels and reads a whole area.
+
+## What you have to do
+
+The package can't check any of these for you.
+
+**When you make a Terrain**
+- If a parked vehicle's position wavers, allow the windows [enough slack](#where-the-windows-go), which is
+  how far out of place they may be before they move.
+
+**When you read**
+- Give a strip's heights a row at a time from south to north, and each row from west to east.
+- End each request that you take from `next_request` with `load` or `retry`, on the Terrain that made it.
+  A new Terrain may take an old one's answer for its own.
+- If you read in the background, limit how many requests are out at once, say to eight. Otherwise
+  [queries slow down](#memory-and-speed).
+- If some place may never be readable, don't rely on `load_missing`, but
+  [take the requests yourself](#getting-past-a-place-that-cant-be-read).
+
+**When you correct heights**
+- Store all that your `save` function is given. Once it returns, a new read of those cells has to give the
+  corrected heights. If you can't store them, fail, and the Terrain keeps them.
+- Call `flush` before you drop the Terrain, even after a failure, or the corrections that it still holds
+  are lost.
+- Only correct and flush one copy of a Terrain, since each copy hands back its own corrections.
+
+**When the office puts in new heights,** as it does after a blast.
+[Reading an area again](#reading-an-area-again) has an example, and the reasons for these.
+- Flush before the office puts them in, if you can, since any later save of those cells writes over them.
+- Call `mark_stale` with their area, once they can be read on every level.
+- While any correction is unsaved, mark a blast in one call, whose area takes in all of it, before any
+  move or flush. If that call fails, call it again before you move or flush.
+- In the `save` that you give `mark_stale`, don't just write a blasted cell's older correction over its
+  new height. Let the office choose, and have a new read give the height that it chose.
+- Load what's missing after at most about 2,000 scattered areas, or [marking slows down](#memory-and-speed).
+
+**If you give the Terrain a *rule*,** which says how the office makes each level from the next finer one
+- Give it the office's whole map and all of its levels, or the levels may stop agreeing with the rule.
+- In the `save` that you give `mark_stale`, store the corrections of the cells that aren't stale, and then
+  make the area's coarser cells again by the rule.
+
+## Calls
+
+| Call | What it does |
+|-|-|
+| `Terrain(map, start, side, levels, lead, slack, rule)` | Makes up to 32 windows of up to 32,768 cells a side. The side needn't be a power of two. `map` is the area that the office has heights for. The last three are optional, and are explained below. |
+| `move_to(position, save)` | Hands `save` the corrections that are about to leave, and then moves. If `save` fails, nothing changes. |
+| `load_missing(read)` | Reads every missing strip, while you wait. |
+| `next_request()` | Returns one strip to read in the background, most urgent first. |
+| `load(request, heights)`, `retry(request)` | Answers a request, or gives it up so that it's offered again. Answers may come late, twice or out of order. |
+| `mark_stale(area, save)` | Says that the office has new heights for an area of level 0, so that it's read again on every level. It first hands `save` any corrections there. If `save` fails, nothing changes. |
+| `height_at(point)` | Returns the height from the finest level that's loaded there, and that level. |
+| `patch(area)`, `patch_at_level(area, level)` | Lends an area from the finest level that has all of it, or from the one you name. Its `views()` are one to four rectangles, and a view's `row(y)` is a slice of the ring itself. |
+| `correct(point, height, level = 0)` | Changes one loaded cell. With no rule, that's on one level only. |
+| `correct_area(area, heights)` | Changes every cell of an area of level 0, or none. The heights are in a strip's order. |
+| `flush(save)`, `unsaved()` | Saves, or counts, the corrections that are still held. |
+| `position()`, `levels()`, `window(level)`, `is_loaded()` | Say where the vehicle and the windows are, and whether every cell has arrived. |
+
+Coordinates count cells, with x to the east and y to the north, up to ±2^40. An area leaves out its east
+and north edges. The points and areas that you pass are in cells of level 0. Requests, corrections,
+patches and windows are in their own level's cells: cell x of level n covers `x * 2^n` up to
+`(x + 1) * 2^n`. Heights are `i32`s in any unit, such as millimetres.
+
+A cell in a window is *loaded* if it has a height, *waiting* if a request for it is out, and otherwise
+*missing*.
+
+## Where the windows go
+
+The windows favor the direction of travel. Their centre runs up to `lead` cells ahead of the vehicle,
+which is a quarter of the side by default. It only moves when it's more than `slack` cells out of place,
+which is a thirty-second of the side by default. Strips under the vehicle are requested first, and then
+those ahead of it, beside it and behind it.
+
+With the defaults, at any side, a straight road at any slant reads at most a tenth more than its ground.
+To keep that so with a slack under 2, the centre may stay up to two cells to one side after a turn, until
+the vehicle has kept to one row or column for 24 cells.
+
+A measured position wavers, even when the vehicle is parked. To absorb that, `slack` has to be at least
+twice as wide as the wavering, since each step also swings the lead. Within `slack / 2` cells of the
+start, wavering loads nothing. After a drive, the centre may be out of place already, so the first
+waverings can move the windows. That stops once the position has gone from one end of its range to the
+other and straight back, if the range is at most `slack / 2` and at most `lead`. One cell more than
+`slack / 2` can make requests at every step. With the default slack for a side of 256, the limit is 4 cells.
+
+**That limit is only for a parked vehicle.** One that crept along while it wavered within the limit read
+about seven times its ground.
 
 ## Correcting a scan
 
-Say how the office makes each level from the next finer one, as `rule: :mean`, `:lowest` or
-`:highest`, and a correction is carried up to every level.
+`correct_area` corrects many cells at once, as after the vehicle has scanned a stockpile. If you say how
+the office makes each level from the next finer one, as `rule: :mean`, `:lowest` or `:highest`, a
+correction is carried up to every level.
 
 ```stet
 import mine/terrain { Area, Correction, Point, Request, Terrain }
@@ -113,8 +230,9 @@ other level it fails with `:made_by_rule`. With no rule, its only reason is `:no
 
 ## Reading an area again
 
-When the office has put new heights into its map, as after a blast, call `mark_stale` with the area.
-Otherwise each level shows the old ground until it has left that level's window.
+When the office puts new heights into its map, as after a blast, the windows' copies of them are *stale*.
+`mark_stale` has them read again. Without it, each level shows the old ground until it has left that
+level's window.
 
 ```stet
 import mine/terrain { Area, Correction, Point, Request, Terrain }
@@ -169,13 +287,21 @@ fn main() {
 ```
 
 On every level, the cells that cover part of the area go missing, and are requested in the usual
-order. An answer to an earlier request fills its other cells, but not these. Call it once the new
-heights can be read on every level. The area may be of any size, and what's off the map or outside the
-windows is ignored.
+order. An answer to an earlier request fills its other cells, but not these. The area may be of any size,
+and what's off the map or outside the windows is ignored.
 
-**While any correction is unsaved, mark a blast in one call, whose area takes in all of it, before any
-move or flush.** The package can't know of new heights that it hasn't been told about, so otherwise these
-go wrong, with no warning:
+Corrections that are still unsaved in those cells go to `mark_stale`'s `save`, and the cells then show
+whatever the office keeps. If that save fails, nothing changes and the blast isn't marked, so the old
+ground goes on showing. If you give up, `unsaved()` says how many corrections are left.
+
+With a rule, a correction beside the area can share a coarser cell with it, and then neither your
+height for that cell nor the office's is right. So `save` also gets the corrections of the cells that
+the stale ones are made from, which stay loaded. The office needs those to make the area's coarser cells
+again, or the levels will stop agreeing.
+
+With nothing unsaved, you can mark a blast in as many calls as you like. But the package can't know of
+new heights that it hasn't been told about. So while a correction is unsaved and any of a blast is
+unmarked, these go wrong, with no warning:
 - A move or a flush gives a blasted cell's older correction to your ordinary save, which puts the old
   ground back into the office's map.
 - With a rule, a call for one part of the blast can hand back a cell of another part as one to store,
@@ -183,58 +309,50 @@ go wrong, with no warning:
 - With a rule, either of those can also leave the office's levels disagreeing, even if no blasted cell
   was corrected.
 
-With nothing unsaved, you can mark a blast in as many calls as you like.
+## Getting past a place that can't be read
 
-**Flush before the office puts in new heights, if you can,** since any later save of those cells writes
-over them. Corrections that are still unsaved in those cells go to `mark_stale`'s `save`, and the cells
-then show whatever the office keeps. If that save fails, nothing changes and the blast isn't marked,
-so call it again before you move or flush. If you give up, `unsaved()` says how many corrections are left.
+`load_missing` stops at the first failed read, and may start with that same strip next time. So it may
+never reach the other strips. On one drive, a single unreadable place left no height under the vehicle
+for 2,048 steps.
 
-With a rule, a correction beside the area can share a coarser cell with it, and then neither your
-height for that cell nor the office's is right. So `save` also gets the corrections of the cells that
-the stale ones are made from, which stay loaded. It has to store those, and then make the area's
-coarser cells again by the rule, or the levels will stop agreeing.
+To get past it, take the requests with `next_request`, `load` those that you can read, and `retry` the
+others. Keep the retries until last, since a strip that's given up can be offered again at once.
 
-## Calls
+```stet
+import mine/terrain { Area, Point, Request, Terrain }
 
-| Call | What it does |
-|-|-|
-| `Terrain(map, start, side, levels, lead, slack, rule)` | Makes up to 32 windows of up to 32,768 cells a side. The side needn't be a power of two. |
-| `move_to(position, save)` | Hands `save` the corrections that are about to leave, and then moves. If `save` fails, nothing changes. |
-| `load_missing(read)` | Reads every missing strip, while you wait. |
-| `next_request()` | Returns one strip to read in the background, most urgent first. |
-| `load(request, heights)`, `retry(request)` | Answers a request, or gives it up so that it's offered again. Answers may come late, twice or out of order. |
-| `mark_stale(area, save)` | Says that the office has new heights for an area of level 0, so that it's read again on every level. It first hands `save` any corrections there. If `save` fails, nothing changes. |
-| `height_at(point)` | Returns the height from the finest level that's loaded there, and that level. |
-| `patch(area)`, `patch_at_level(area, level)` | Lends an area from the finest level that has all of it, or from the one you name. Its `views()` are one to four rectangles, and a view's `row(y)` is a slice of the ring itself. |
-| `correct(point, height, level = 0)` | Changes one loaded cell. With no rule, that's on one level only. |
-| `correct_area(area, heights)` | Changes every cell of an area of level 0, or none. The heights are in a strip's order. |
-| `flush(save)`, `unsaved()` | Saves, or counts, the corrections that are still held. |
-| `position()`, `levels()`, `window(level)`, `is_loaded()` | Say where the vehicle and the windows are, and whether every cell has arrived. |
+data Damaged {}
 
-- **Coordinates** count cells, with x to the east and y to the north, up to ±2^40. An area leaves
-  out its east and north edges. The points and areas that you pass are in cells of level 0. Requests,
-  corrections, patches and windows are in their own level's cells: cell x of level n covers
-  `x * 2^n` up to `(x + 1) * 2^n`.
-- **Heights** are `i32`s in any unit, such as millimetres. A strip's heights go a row at a time from
-  south to north, and each row from west to east.
-- **Direction of travel.** The windows' centre runs up to `lead` cells ahead of the vehicle (a quarter
-  of the side by default). It only moves when it's more than `slack` cells out of place (a
-  thirty-second). Strips under the vehicle are requested first, and then those ahead of it, beside it
-  and behind it. With the defaults, at any side, a straight road at any slant reads at most a tenth
-  more than its ground. To keep that so with a slack under 2, the centre may stay up to two cells to one
-  side after a turn, until the vehicle has kept to one row or column for 24 cells.
-- **Wavering.** Make `slack` at least twice as wide as a parked vehicle's position wavers, since each
-  step also swings the lead. Within `slack / 2` cells of the start, wavering loads nothing. After a
-  drive, the centre may be out of place already, so the first waverings can move the windows. That
-  stops once the position has gone from one end of its range to the other and straight back, if the
-  range is at most `slack / 2` and at most `lead`. One cell more than `slack / 2` can make requests at
-  every step. With the default slack for a side of 256, the limit is 4 cells.
-- **Your part.** Once `save` returns, a new read of those cells has to give the corrected heights,
-  or for a stale cell, the height that the office chose.
-  End each request with `load` or `retry`, on the Terrain that made it: a new Terrain may take an old
-  one's answer for its own. Only correct and flush one copy of a Terrain, since each copy hands back
-  its own corrections.
+fn read_strip(request: Request, edit heights: List<i32>) {
+  if request.level == 4 { fail Damaged {} }
+  heights.grow_by(request.area.cell_count(), 1000)
+}
+
+fn load_readable(edit terrain: Terrain) {
+  var failed = List<Request>(), heights = List<i32>()
+  while terrain.next_request() is some(request) {
+    heights.clear()
+    {
+      read_strip(request, edit heights)
+      terrain.load(request, heights)
+    } catch _ {
+      Console.print("couldn't read level {request.level}")  // couldn't read level 4
+      failed.push(request)
+    }
+  }
+
+  for request in failed { terrain.retry(request) }
+}
+
+fn main() {
+  map = Area { west: 0, south: 0, east: 80_000, north: 50_000 }
+  var terrain = Terrain(map, Point { x: 1000, y: 1000 }, side: 256, levels: 5)
+  load_readable(edit terrain)
+  if terrain.height_at(terrain.position()) is some(sample) {
+    Console.print("{sample.height} from level {sample.level}")  // 1000 from level 0
+  }
+}
+```
 
 ## Memory and speed
 
@@ -243,17 +361,17 @@ at first is a whole window, and a save needs a list of its corrections. With a r
 needs a buffer about a quarter the size of its heights. Its work grows with its area and the number of
 levels, and not with the side.
 
-If you read in the background, limit how many requests are out at once, say to eight. Queries and
-`next_request` look through every strip that hasn't arrived, and strips that are out can't be merged.
-So with no limit, reads that keep timing out can add up to over a thousand strips.
+Queries and `next_request` look through every strip that hasn't arrived, and strips that are out can't be
+merged. So with no limit on the requests that are out, reads that keep timing out can add up to over a
+thousand strips.
 
 Stale areas that overlap or touch are merged into strips of whole rows, so the requests depend on the
 shape of the stale ground, and not on how many calls marked it. With five levels, 200 by 200 cells that
 are marked one at a time, in rows, take 10 ms and five requests. A slanting edge needs a request for
 each row, so 800 areas along a diagonal flight take 0.07 s and 1,744 requests.
 
-**Load what's missing after at most about 2,000 scattered areas.** Nothing refuses more, but areas that
-don't touch can't be merged, so the time to mark and load them grows with the square of their number.
+Nothing refuses any number of scattered areas, but areas that don't touch can't be merged. So if they're
+all marked before any is read, the time to mark and load them grows with the square of their number.
 With five levels of 1024 by 1024, 1,000 take 0.12 s, 2,000 take 0.4 s and 10,000 take 6 s. Holes and
 given-up strips in a stale area count too, and so do cells that don't touch yet: those 200 by 200 take
 2.2 s in a random order.
@@ -276,9 +394,6 @@ They vary by up to a factor of two between runs.
 
 These hold for any side and number of levels, after any sequence of calls. The claims are in
 terrain.stet, resurvey.stet, stale.stet, gaps.stet, proved.stet, agreement.stet and wavering.stet.
-
-A cell in a window is *loaded* if it has a height, *waiting* if a request for it is out, and otherwise
-*missing*.
 
 **Corrections**
 - With no rule, `correct` is accepted exactly when its point is on the map and its cell is loaded. That
@@ -375,8 +490,21 @@ Both are proved only if:
 - The order of a patch's views, and the exact count that `unsaved()` gives.
 
 tests/model.tests also runs random drives, with scans, blasts, late answers and failed saves, beside a
-plain model. test/readme.sh runs the three examples above, with and without a failed read, and the
-third with each of its saves failing too.
+plain model. test/readme.sh runs the four examples above. It also gives each a failed read, and the
+third each of its saves failing.
 
 Your own `stet release` proves some of the claims again. test/release.sh releases each example as a new
 program, and also a program for each call. test/blasts.sh times many stale areas in a built program.
+
+## Where the code is
+
+| File | What it does |
+|-|-|
+| terrain.stet | Has the public calls and their claims. Their workings are in its parts: windows.stet, saving.stet, resurvey.stet, stale.stet and footprint.stet. |
+| ring.stet, with corrections.stet | Holds one level's heights, and knows which are unsaved. It uses layout.stet for the wrapping, marks.stet for the bits and view.stet for patches. |
+| gaps.stet | Records which of a level's cells aren't loaded. Its part strips.stet cuts and merges them, and offers.stet chooses the next to request. |
+| course.stet, placement.stet | Follow the vehicle, and decide where the windows go. |
+| area.stet, rule.stet | Define points and rectangles, and the rules that make a coarser level. |
+| proved.stet, agreement.stet, wavering.stet | Prove laws about several calls. |
+
+After a change, run `stet prove --thorough`, and then `stet test --thorough --scripts`.

@@ -109,3 +109,9 @@ for calls in 3 4 5; do
   stopped_blast $calls | save_lists_cells | reconcile_fails | fails_with Unwritable "$both_unsaved"
   stopped_blast $calls | save_fails | reconcile_fails | fails_with Unwritable "$both_unsaved"
 done
+
+# The place that can't be read
+
+example 4 | prints "couldn't read level 4" '1000 from level 0'
+example 4 | read_fails_if 'request.level == 0' |
+  prints "couldn't read level 4" "couldn't read level 0" '1000 from level 1'
