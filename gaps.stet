@@ -12,7 +12,9 @@ pub type Request { pub readonly level: Level, pub readonly area: Area, ticket: I
 // Why a gap's cells aren't loaded. A gap starts out as new ground or as stale, and then goes back
 // and forth between asked for and given up until it's loaded. Stale ground has its own kinds all
 // the way, since it's merged differently once it has been given up.
-type Kind = new | asked(Request) | given_up | stale | stale_asked(Request) | stale_given_up
+//
+// The two that have a request come first, which makes `is_missing` a single comparison.
+type Kind = asked(Request) | stale_asked(Request) | new | stale | given_up | stale_given_up
 
 // Returns the request that's out for a gap, if there is one.
 inline fn Kind.request(self) -> Request? {

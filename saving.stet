@@ -5,7 +5,8 @@ part of terrain
 // A move has the windows' next centre, and a stale area has its ground.
 type Occasion = flush | move(Point) | stale(Area)
 
-fn Terrain.corrections_due(self, occasion: Occasion) -> List<Correction> {
+// It's inline so that each caller gets just its own case.
+inline fn Terrain.corrections_due(self, occasion: Occasion) -> List<Correction> {
   proved require if occasion is :stale(ground) { ground.overlaps(@map) }
   claim every it: Correction { result.count_of(it) == Int(@is_due(it, occasion)) }
 

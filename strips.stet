@@ -22,6 +22,7 @@ fn stale_strips(cells: Area, gaps: [Gap]) -> List<Area> {
   if cells.is_empty() { return [] }
   missing = gaps.filter(gap => gap.area.overlaps(cells) and gap.is_missing())
   if missing.is_empty() { return [cells] }
+  if missing is [gap] and gap.area.encloses(cells) { return [] }
 
   // It's quicker to replace stale strips than to fill in around them. But if they fill the area
   // already, they're left as they are, so that marking it twice changes nothing.
